@@ -1,0 +1,62 @@
+// A clean text and the spans in it. Nothing here knows how marks are written.
+
+// The bytes of a text from `start` up to but not including `end`. A cursor is an empty span.
+pub data Span { start: Int, end: Int, label: Text = "" }
+
+Span is Ordered
+
+pub fn Span.is_empty(self) -> Bool { @start == @end }
+
+// Whether the span runs forward, stays inside the text and splits no character.
+pub fn Span.fits(self, text: Str) -> Bool {
+  claim result == (text.slice(@start, @end) is not none)
+
+  @start <= @end and text.is_boundary(@start) and text.is_boundary(@end)
+}
+
+// The spans are sorted by start, end and label, so that files with the same spans are equal,
+// whatever order those came in.
+pub type File { pub readonly name: Text, pub readonly text: Text, pub readonly spans: List<Span> }
+  claim every span in @spans { span.fits(@text) }
+
+File is Equal
+
+pub data InvalidSpan { span: Span }
+
+InvalidSpan is Shown {
+  fn text(self) -> Text {
+    "the span {@span.start}..{@span.end} runs backward, leaves the text or splits a character"
+  }
+}
+
+pub fn File.new(take text: Text, spans: [Span], take name: Text = "") -> File fails InvalidSpan {
+  claim fails == spans.any(span => not span.fits(old text))
+  claim if succeeds { result.text == old text and result.name == old name }
+  claim if succeeds {
+    is_permutation(result.spans, spans) and result.spans.is_sorted()
+  }
+
+  for span in spans {
+    if not span.fits(text) { fail InvalidSpan { span } }
+  }
+
+  File { name, text, spans: spans.sorted() }
+}
+
+// Returns the same file with other spans, such as those that a program found.
+pub fn File.with_spans(self, spans: [Span]) -> File fails InvalidSpan {
+  claim fails == spans.any(span => not span.fits(@text))
+  claim if succeeds { result.text == @text and result.name == @name }
+  claim if succeeds {
+    is_permutation(result.spans, spans) and result.spans.is_sorted()
+  }
+
+  File.new(@text, spans, @name)
+}
+
+// Returns the text that a span covers.
+pub fn File.text_of(self, span: Span) -> Str {
+  require span.fits(@text)
+
+  @text[span.start..span.end]
+}
