@@ -3,7 +3,16 @@
 pub module
 
 import ./core/files
+import ./notation/errors
+import ./notation/parser
 
 pub type Span = files.Span
 pub type File = files.File
 pub type InvalidSpan = files.InvalidSpan
+pub type ParseError = errors.ParseError
+pub type Problem = errors.Problem
+
+// Removes a fixture's marks, and returns the clean text with the spans that they marked.
+pub fn parse_file(source: Str) -> File fails ParseError {
+  parser.parse(source) catch mistake { fail mistake.locate(source) }
+}

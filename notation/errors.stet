@@ -1,0 +1,27 @@
+// What can be wrong with a fixture, and how its author is told.
+
+import scan
+
+pub table Problem | message: Str {
+  malformed_mark  | "this isn't a mark. For a literal <| write <||"
+  unclosed_quote  | "a quoted name has no closing quote"
+  unknown_escape  | `only \", \\, \n, \r and \t are escapes in a quoted name`
+  unclosed_range  | "this range isn't closed in its file"
+  unopened_range  | "there is no open range for this mark to close"
+}
+
+// The line and column are in the fixture as it was written. Both count from 1, and the column
+// counts characters.
+pub data ParseError { problem: Problem, line: Int, column: Int }
+
+ParseError is Shown {
+  fn text(self) -> Text { "line {@line}, column {@column}: {@problem.message}" }
+}
+
+// A problem and its byte offset in the fixture, before that's turned into a line and a column.
+pub data Mistake { problem: Problem, at: Size }
+
+pub fn Mistake.locate(self, source: Str) -> ParseError {
+  position = scan.position(source, @at)
+  ParseError { problem: @problem, line: position.line, column: position.column }
+}
