@@ -2,6 +2,8 @@
 
 import scan
 import ../core/files { File, Span }
+import ./carets { CaretLine }
+import ./columns { Columns, TabWidth }
 import ./errors { Mistake }
 import ./lines { Line }
 import ./marks { Mark }
@@ -11,8 +13,13 @@ import ./open_ranges { OpenRange, OpenRanges }
 // the end, so no position has to be adjusted later.
 pub type Draft {
   text: Text = "",
-  // The latest content line's ending, which isn't in `text` yet.
+  // Where the latest content line begins in `text`. Only content changes it, so stacked caret lines
+  // all find the same line.
+  line_start: Size? = none,
+  // That line's ending, which isn't in `text` yet, since the file may turn out to end without it.
   held_ending: Text = "",
+  // That line's columns, once a caret line has needed them.
+  line_columns: Columns? = none,
   spans: List<Span> = [],
   ranges: OpenRanges = OpenRanges.new(),
 }
@@ -21,7 +28,9 @@ pub fn Draft.new() -> Draft { Draft {} }
 
 pub fn Draft.add_content(edit self, line: Line) fails Mistake {
   @text.add(@held_ending)
+  @line_start = @text.size
   @held_ending = line.ending
+  @line_columns = none
 
   var scanner = scan.new(line.body)
   loop {
@@ -56,6 +65,28 @@ fn Draft.end_range(edit self, closed: OpenRange?, at: Size) fails Mistake {
   range = closed else fail Mistake { problem: :unopened_range, at }
   @spans.push(Span { start: range.start, end: @text.size, label: range.tag.label })
 }
+
+pub fn Draft.add_carets(edit self, carets: CaretLine, tab_width: TabWidth) fails Mistake {
+  // A caret line changes neither the text, the line that the next one points to, nor any span that
+  // was found before it.
+  claim @text == old @text and @held_ending == old @held_ending and @line_start == old @line_start
+  claim (old @spans).is_prefix_of(@spans)
+
+  line_start = @line_start
+    else fail Mistake { problem: :no_line_above, at: carets.runs[0].written_at }
+
+  columns = @line_columns.take() else Columns.new(@text[line_start..], tab_width)
+  for run in carets.runs {
+    (start, end) = columns.offsets_under(run.from, run.to)
+      else fail Mistake { problem: :carets_past_line, at: run.written_at }
+
+    @spans.push(Span { start: line_start + start, end: line_start + end, label: carets.label })
+  }
+
+  @line_columns = columns
+}
+
+pub fn Draft.drop_last_ending(edit self) { @held_ending.clear() }
 
 pub fn Draft.finish(self) -> File fails Mistake {
   if @ranges.latest() is some(range) {

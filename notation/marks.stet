@@ -17,7 +17,7 @@ pub type Mark = cursor(Text) | open(Tag) | close(Tag) | close_latest
 
 // Reads what follows a sign if it's an escape, and returns the text that it stands for.
 pub fn read_escape(edit scanner: Scanner) -> Text? {
-  if scanner.eat("|") { sign } else { none }
+  if scanner.eat("|") { sign } else if scanner.eat("^") { "^" } else { none }
 }
 
 // Reads the rest of a mark, after its sign.

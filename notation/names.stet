@@ -13,7 +13,8 @@ pub fn read(edit scanner: Scanner) -> Text? fails Problem {
   if word.is_empty() { none } else { word }
 }
 
-fn read_to_closing_quote(edit scanner: Scanner) -> Text fails Problem {
+// Reads the rest of a quoted name, after its opening quote.
+pub fn read_to_closing_quote(edit scanner: Scanner) -> Text fails Problem {
   var name = ""
   loop {
     name.add(scanner.eat_until_one_of(quoted_run_ends))

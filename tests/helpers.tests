@@ -1,4 +1,10 @@
-import marked { File, Span }
+import marked { File, Notation, Span }
+
+// Returns a fixture's clean text and its spans.
+pub fn parsed(source: Str, notation: Notation = Notation {}) -> (Text, Text) {
+  file = marked.parse_file(source, notation)
+  (file.text, spans_of(file))
+}
 
 // Lists a file's spans in a form that's short enough for a table of cases.
 pub fn spans_of(file: File) -> Text { file.spans.map(span => describe(span)).join(", ") }

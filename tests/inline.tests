@@ -1,10 +1,5 @@
 import marked { ParseError, Problem }
-import ./helpers { spans_of }
-
-fn parsed(source: Str) -> (Text, Text) {
-  file = marked.parse_file(source)
-  (file.text, spans_of(file))
-}
+import ./helpers { parsed }
 
 test "text without marks is kept byte for byte" {
   text = each("", "\n", "a\r\nb\rc\n\n", "  a < b |> c\t", "\u{feff}é")

@@ -1,0 +1,69 @@
+// The spelling of caret lines, which are comments such as `//  ^^^ label`.
+
+import scan { Scanner }
+import ./columns { TabWidth }
+import ./errors { Mistake, Problem }
+import ./lines { Line }
+import ./marks
+import ./names
+
+const blanks = ascii_set(" \t")
+
+// A sign that held one of these could be taken for a part of a caret line or of a mark.
+pub type CommentSign = Text
+  where it.bytes.all(c => c > ' ' and c != '^') and not it.contains(marks.sign)
+
+// How caret lines are written. Parse a fixture with the same notation that rendered it.
+pub data Notation { comment: CommentSign = "//", tab_width: TabWidth = 4 }
+
+// Adjacent carets, in the columns from `from` up to `to`. `written_at` is an offset in the fixture.
+pub data Run { from: Int, to: Int, written_at: Size }
+
+// Each run is a span of its own, and they share the label.
+pub data CaretLine { runs: List<Run>, label: Text }
+
+pub fn is_caret_line(body: Str, notation: Notation) -> Bool {
+  after_comment = body.trim_start_chars(blanks).strip_prefix(notation.comment) else return false
+  after_comment.trim_start_chars(blanks).starts_with("^")
+}
+
+// Reads a line that `is_caret_line` has accepted.
+pub fn read(line: Line, notation: Notation) -> CaretLine fails Mistake {
+  var scanner = scan.new(line.body), runs = List<Run>()
+  scanner.skip_while(blanks)
+  _ = scanner.eat(notation.comment)
+  var column = columns.advance(0, scanner.text_since(0), notation.tab_width)
+  loop {
+    gap = scanner.eat_while(blanks)
+    at = line.start + scanner.offset()
+    carets = scanner.eat_while("^")
+    if carets.is_empty() {
+      // This is likelier to be the text's own comment, such as `// ^[a-z]+$`, which would be lost.
+      if gap.is_empty() and not scanner.is_at_end() {
+        fail Mistake { problem: :malformed_caret_line, at }
+      }
+
+      label = read_label(edit scanner) catch problem { fail Mistake { problem, at } }
+      return CaretLine { runs, label }
+    }
+
+    from = columns.advance(column, gap, notation.tab_width)
+    column = from + carets.size
+    runs.push(Run { from, to: column, written_at: at })
+  }
+}
+
+fn read_label(edit scanner: Scanner) -> Text fails Problem {
+  if not scanner.eat(`"`) {
+    if has_later_carets(scanner.rest) { fail :carets_after_label }
+    return scanner.rest.trim_end_chars(blanks)
+  }
+
+  label = names.read_to_closing_quote(edit scanner)
+  scanner.skip_while(blanks)
+  if not scanner.is_at_end() { fail :malformed_caret_line }
+  label
+}
+
+// In `// ^ a  ^ b`, the author meant two spans, and would silently get one labeled "a  ^ b".
+fn has_later_carets(label: Str) -> Bool { label.words().any(word => word.starts_with("^")) }

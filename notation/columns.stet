@@ -1,0 +1,51 @@
+// Measures a line as an editor shows it, so that a caret points at what its author saw above it.
+
+import unicode
+
+pub type TabWidth = Int where it >= 1
+
+// Where a grapheme begins, as a byte offset in its line and as a column. Both count from 0.
+type Edge { offset: Size, column: Int }
+
+// The edges rise in both offset and column. The last one is the end of the line.
+pub type Columns { edges: List<Edge> }
+
+pub fn Columns.new(line: Str, tab_width: TabWidth) -> Columns {
+  var edge = Edge { offset: 0, column: 0 }
+  var edges: List<Edge> = [edge]
+  for grapheme in unicode.graphemes(line) {
+    edge = Edge {
+      offset: edge.offset + grapheme.size,
+      column: step(edge.column, grapheme, tab_width),
+    }
+
+    edges.push(edge)
+  }
+
+  Columns { edges }
+}
+
+// Returns the start and end offsets of the graphemes that are in these columns, even in part.
+// Returns none if the columns run past the end of the line.
+pub fn Columns.offsets_under(self, from: Int, to: Int) -> (Size, Size)? {
+  require 0 <= from < to
+
+  end = try @edges.get(@edges.partition_point(edge => edge.column < to))
+  start = @edges[@edges.partition_point(edge => edge.column <= from) - 1]
+  (start.offset, end.offset)
+}
+
+// Returns the column that follows a text which begins at `from`.
+pub fn advance(from: Int, text: Str, tab_width: TabWidth) -> Int {
+  var column = from
+  for grapheme in unicode.graphemes(text) { column = step(column, grapheme, tab_width) }
+  column
+}
+
+fn step(column: Int, grapheme: Str, tab_width: TabWidth) -> Int {
+  // Even an invisible character gets a column, or no caret could point at it.
+  claim result > column
+
+  if grapheme == "\t" { return (column + 1).round_up(tab_width) }
+  column + max(unicode.display_width(grapheme), 1)
+}
