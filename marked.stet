@@ -3,6 +3,7 @@
 pub module
 
 import ./core/files
+import ./core/fixtures
 import ./notation/carets
 import ./notation/errors
 import ./notation/parser
@@ -14,12 +15,20 @@ pub type CommentSign = carets.CommentSign
 
 pub type Span = files.Span
 pub type File = files.File
+pub type Fixture = fixtures.Fixture
 pub type InvalidSpan = files.InvalidSpan
+pub type InvalidFiles = fixtures.InvalidFiles
 pub type Notation = carets.Notation
 pub type ParseError = errors.ParseError
 pub type Problem = errors.Problem
 
-// Removes a fixture's marks, and returns the clean text with the spans that they marked.
-pub fn parse_file(source: Str, notation: Notation = Notation {}) -> File fails ParseError {
+// Removes a fixture's marks, and returns each file's clean text with the spans that were marked in
+// it. A fixture that has no headers is one file, whose name is empty.
+pub fn parse(source: Str, notation: Notation = Notation {}) -> Fixture fails ParseError {
   parser.parse(source, notation) catch mistake { fail mistake.locate(source) }
+}
+
+// Parses a fixture that has just one file.
+pub fn parse_file(source: Str, notation: Notation = Notation {}) -> File fails ParseError {
+  parser.parse_file(source, notation) catch mistake { fail mistake.locate(source) }
 }

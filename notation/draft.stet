@@ -5,6 +5,7 @@ import ../core/files { File, Span }
 import ./carets { CaretLine }
 import ./columns { Columns, TabWidth }
 import ./errors { Mistake }
+import ./headers
 import ./lines { Line }
 import ./marks { Mark }
 import ./open_ranges { OpenRange, OpenRanges }
@@ -36,6 +37,7 @@ pub fn Draft.add_content(edit self, line: Line) fails Mistake {
   loop {
     @text.add(scanner.eat_until_text(marks.sign))
     at = line.start + scanner.offset()
+    if headers.starts_with_mark(scanner.rest) { fail Mistake { problem: :not_alone_on_line, at } }
     if not scanner.eat(marks.sign) { return }
 
     if marks.read_escape(edit scanner) is some(literal) {
@@ -88,10 +90,12 @@ pub fn Draft.add_carets(edit self, carets: CaretLine, tab_width: TabWidth) fails
 
 pub fn Draft.drop_last_ending(edit self) { @held_ending.clear() }
 
-pub fn Draft.finish(self) -> File fails Mistake {
+pub fn Draft.finish(self, name: Str) -> File fails Mistake {
   if @ranges.latest() is some(range) {
     fail Mistake { problem: :unclosed_range, at: range.written_at }
   }
 
-  File.new(@text + @held_ending, @spans) catch _ { panic("a mark was placed outside its text") }
+  File.new(@text + @held_ending, @spans, name) catch _ {
+    panic("a mark was placed outside its text")
+  }
 }

@@ -2,16 +2,22 @@
 
 import scan
 
-pub table Problem      | message: Str {
-  malformed_mark       | "this isn't a mark. For a literal <| write <||"
-  unclosed_quote       | "a quoted name has no closing quote"
-  unknown_escape       | `only \", \\, \n, \r and \t are escapes in a quoted name`
-  unclosed_range       | "this range isn't closed in its file"
-  unopened_range       | "there is no open range for this mark to close"
-  malformed_caret_line | "carets take a space and one label. If this line is text, write <|^ for ^"
-  carets_after_label   | "give these carets a line for each label, or put the label in quotes"
-  no_line_above        | "these carets have no content line above them in their file"
-  carets_past_line     | "these carets run past the end of the clean line above them"
+pub table Problem        | message: Str {
+  malformed_mark         | "this isn't a mark. For a literal <| write <||"
+  unclosed_quote         | "a quoted name has no closing quote"
+  unknown_escape         | `only \", \\, \n, \r and \t are escapes in a quoted name`
+  unclosed_range         | "this range isn't closed in its file"
+  unopened_range         | "there is no open range for this mark to close"
+  malformed_caret_line   | "carets take a space and one label. If this line is text, write <|^ for ^"
+  carets_after_label     | "give these carets a line for each label, or put the label in quotes"
+  no_line_above          | "these carets have no content line above them in their file"
+  carets_past_line       | "these carets run past the end of the clean line above them"
+  malformed_header       | "a header is <|file NAME> and nothing else. Quote a name that has spaces"
+  not_alone_on_line      | "this mark needs a line of its own"
+  misplaced_no_newline   | "<|no newline> has to come after a file's content, as its last line"
+  text_before_first_file | "only blank lines may come before the first file's header"
+  duplicate_file         | "an earlier file has this name"
+  several_files          | "this begins a second file, where only one was expected"
 }
 
 // The line and column are in the fixture as it was written. Both count from 1, and the column

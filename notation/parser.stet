@@ -1,15 +1,61 @@
-// Turns a fixture's lines into clean text and spans.
+// Sorts a fixture's lines into files, and each file's lines into content and marks.
 
 import ../core/files { File }
+import ../core/fixtures { Fixture }
 import ./carets { Notation }
 import ./draft { Draft }
 import ./errors { Mistake }
-import ./lines
+import ./headers
+import ./lines { Line }
 
-pub fn parse(source: Str, notation: Notation) -> File fails Mistake {
+pub fn parse(source: Str, notation: Notation) -> Fixture fails Mistake {
+  var all = lines.split(source)
+
+  // What follows the fixture's final line ending isn't a line that its author wrote.
+  if all.last() is some(last) and last.body.is_empty() { _ = all.pop() }
+
+  header_lines = all.filter(line => headers.is_header(line.body))
+  if header_lines.is_empty() { return Fixture.of(parse_section("", all, notation)) }
+
+  sections = all.split_where(line => headers.is_header(line.body))
+  if sections[0].first_where(line => not line.body.is_blank()) is some(line) {
+    fail Mistake { problem: :text_before_first_file, at: line.start }
+  }
+
+  var files = List<File>(), names = Set<Text>()
+  for index, header in header_lines {
+    name = headers.read_name(header.body) catch problem {
+      fail Mistake { problem, at: header.start }
+    }
+
+    if names.has(name) { fail Mistake { problem: :duplicate_file, at: header.start } }
+    names.add(name)
+    files.push(parse_section(name, sections[index + 1], notation))
+  }
+
+  Fixture.new(files) catch _ {
+    panic("there is a file for each header, and their names differ")
+  }
+}
+
+pub fn parse_file(source: Str, notation: Notation) -> File fails Mistake {
+  if lines.split(source).filter(line => headers.is_header(line.body)).get(1) is some(second) {
+    fail Mistake { problem: :several_files, at: second.start }
+  }
+
+  parse(source, notation).files[0]
+}
+
+fn parse_section(name: Str, section: [Line], notation: Notation) -> File fails Mistake {
   var draft = Draft.new()
-  for line in lines.split(source) {
-    if carets.is_caret_line(line.body, notation) {
+  for index, line in section {
+    if headers.is_no_newline(line.body) {
+      if index == 0 or index < section.size - 1 {
+        fail Mistake { problem: :misplaced_no_newline, at: line.start }
+      }
+
+      draft.drop_last_ending()
+    } else if carets.is_caret_line(line.body, notation) {
       draft.add_carets(carets.read(line, notation), notation.tab_width)
 
       // A fixture that stops at its carets has the text that it had before they were added.
@@ -19,5 +65,5 @@ pub fn parse(source: Str, notation: Notation) -> File fails Mistake {
     }
   }
 
-  draft.finish()
+  draft.finish(name)
 }

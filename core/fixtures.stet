@@ -1,0 +1,46 @@
+// Several named files that make up one test.
+
+import ./files { File }
+
+// The files are in the order that they were written.
+pub type Fixture { pub readonly files: List<File> }
+  claim not @files.is_empty() and has_distinct_names(@files)
+
+Fixture is Equal
+
+spec fn has_distinct_names(files: [File]) -> Bool {
+  every i in 0..files.size {
+    every j in 0..i { files[i].name != files[j].name }
+  }
+}
+
+pub type InvalidFiles = no_files | duplicate_name(Text)
+
+InvalidFiles is Shown {
+  fn text(self) -> Text {
+    match self {
+      :no_files => "a fixture needs at least one file"
+      :duplicate_name(name) => "two files are named \"{name}\""
+    }
+  }
+}
+
+pub fn Fixture.new(take files: List<File>) -> Fixture fails InvalidFiles {
+  claim succeeds == (not (old files).is_empty() and has_distinct_names(old files))
+  claim if succeeds { result.files == old files }
+
+  if files.is_empty() { fail :no_files }
+  var names = Set<Text>()
+  for index, file in files {
+    invariant every name: Text {
+      names.has(name) == any i in 0..index { files[i].name == name }
+    }
+
+    if names.has(file.name) { fail :duplicate_name(file.name) }
+    names.add(file.name)
+  }
+
+  Fixture { files }
+}
+
+pub fn Fixture.of(take file: File) -> Fixture { Fixture { files: [file] } }
