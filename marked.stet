@@ -7,6 +7,7 @@ import ./core/fixtures
 import ./notation/carets
 import ./notation/errors
 import ./notation/parser
+import ./notation/renderer
 import ./notation/columns
 
 pub type TabWidth = columns.TabWidth
@@ -31,4 +32,21 @@ pub fn parse(source: Str, notation: Notation = Notation {}) -> Fixture fails Par
 // Parses a fixture that has just one file.
 pub fn parse_file(source: Str, notation: Notation = Notation {}) -> File fails ParseError {
   parser.parse_file(source, notation) catch mistake { fail mistake.locate(source) }
+}
+
+// Writes a fixture's files with marks for their spans.
+pub fn render(fixture: Fixture, notation: Notation = Notation {}) -> Text {
+  claim parse(result, notation) == fixture
+
+  source = renderer.render(fixture, notation)
+
+  // Callers save this over their fixtures, where a wrong span would become the expected one.
+  parsed = parse(source, notation) catch error { panic("a rendered fixture is invalid: {error}") }
+  if parsed != fixture { panic("a rendered fixture reads back differently") }
+  source
+}
+
+// Renders a fixture that has just this file.
+pub fn render_file(file: File, notation: Notation = Notation {}) -> Text {
+  render(Fixture.of(file), notation)
 }

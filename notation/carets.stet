@@ -67,3 +67,12 @@ fn read_label(edit scanner: Scanner) -> Text fails Problem {
 
 // In `// ^ a  ^ b`, the author meant two spans, and would silently get one labeled "a  ^ b".
 fn has_later_carets(label: Str) -> Bool { label.words().any(word => word.starts_with("^")) }
+
+// Writes a content line so that it isn't taken for a caret line.
+pub fn escape(content: Str, notation: Notation) -> Text {
+  if is_caret_line(content, notation) {
+    content.replace_first("^", "{marks.sign}^")
+  } else {
+    content
+  }
+}

@@ -25,3 +25,5 @@ pub fn read_name(body: Str) -> Text fails Problem {
   if scanner.rest != ">" { fail :malformed_header }
   name
 }
+
+pub fn spell(name: Str) -> Text { "{header_start}{names.spell(name)}>" }

@@ -18,3 +18,15 @@ pub fn split(text: Str) -> List<Line> {
     lines.push(Line { start, body, ending: if body.size < before.size { "\r\n" } else { "\n" } })
   }
 }
+
+// The last offset that's on this line: that of its LF, or else the end of the text.
+pub fn Line.last_offset(self) -> Int {
+  end = @start + @body.size + @ending.size
+  if @ending.is_empty() { end } else { end - 1 }
+}
+
+// Returns a line ending that can be put after this text and taken off again. After a CR, a bare LF
+// would take the CR with it.
+pub fn ending_after(text: Str) -> Str {
+  if text.ends_with("\r") { "\r\n" } else { "\n" }
+}

@@ -37,3 +37,30 @@ pub fn read(edit scanner: Scanner) -> Mark fails Problem {
   if not scanner.eat(">") { fail :malformed_mark }
   if is_closing { :close(tag) } else { :open(tag) }
 }
+
+// Writes text so that no part of it is taken for a mark.
+pub fn escape(text: Str) -> Text { text.replace(sign, "{sign}|") }
+
+pub fn spell(mark: Mark) -> Text {
+  match mark {
+    :cursor(label) if label.is_empty() => "{sign}>"
+    :cursor(label) => "{sign}{spell_label(label)}|>"
+    :open(tag) => "{sign}{spell_tag(tag)}>"
+    :close(tag) => "{sign}/{spell_tag(tag)}>"
+    :close_latest => "{sign}/>"
+  }
+}
+
+fn spell_tag(tag: Tag) -> Text {
+  label = spell_label(tag.label)
+  if tag.number is some(number) { "{label}#{number}" } else { label }
+}
+
+// Right after the sign, a slash would begin a closing mark, and a caret would be an escape.
+fn spell_label(label: Str) -> Text {
+  if label.starts_with("/") or label.starts_with("^") {
+    names.quote(label)
+  } else {
+    names.spell(label)
+  }
+}

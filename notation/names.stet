@@ -30,3 +30,23 @@ pub fn read_to_closing_quote(edit scanner: Scanner) -> Text fails Problem {
     })
   }
 }
+
+pub fn spell(name: Str) -> Text {
+  if name.is_empty() or name.find_in(word_ends) is not none { quote(name) } else { name }
+}
+
+pub fn quote(name: Str) -> Text {
+  var quoted = `"`
+  for c in name.chars {
+    match c {
+      '"' => quoted.add(`\"`)
+      '\\' => quoted.add(`\\`)
+      '\n' => quoted.add(`\n`)
+      '\r' => quoted.add(`\r`)
+      '\t' => quoted.add(`\t`)
+      else => quoted.push_char(c)
+    }
+  }
+
+  quoted + `"`
+}

@@ -1,0 +1,112 @@
+// Random text seldom looks like a mark, so these tests build theirs from pieces of the notation.
+
+import marked { File, Fixture, Notation, Span }
+
+const pieces: List<Text> = [
+  "abc",
+  " ",
+  "\n",
+  "    ",
+  "\t",
+  "\r",
+  "\r\n",
+  "<",
+  "|",
+  ">",
+  "<|",
+  "/",
+  "//",
+  "#",
+  "^",
+  "\"",
+  "\\",
+  "é",
+  "日",
+  "\u{301}",
+  "\u{600}",
+  "\u{feff}",
+  "\u{0}",
+  "\u{c}",
+  "👨‍👩‍👧",
+  "<|file a>",
+  "file",
+  "<|no newline>",
+  "\n// ^",
+  "let x = y\n",
+]
+
+type Picks = List<u8> where it.size <= 3
+data SpanPlan { from: u8, length: u8, label: Picks }
+data FilePlan { name: Picks, text: List<u8>, spans: List<SpanPlan> }
+type FilePlans = List<FilePlan> where it.size <= 3
+
+fn text_from(picks: [u8]) -> Text { picks.map(pick => pieces[Int(pick) % pieces.size]).join("") }
+
+fn boundaries(text: Str) -> List<Int> {
+  List.filled_by(text.size + 1, at => at).filter(at => text.is_boundary(at))
+}
+
+fn file_from(plan: FilePlan) -> File {
+  text = text_from(plan.text)
+  offsets = boundaries(text)
+  spans = plan.spans.map(span => {
+    from = Int(span.from) % offsets.size
+    to = from + Int(span.length) % (offsets.size - from)
+    Span { start: offsets[from], end: offsets[to], label: text_from(span.label) }
+  })
+
+  File.new(text, spans, text_from(plan.name))
+}
+
+fn reads_back(fixture: Fixture, notation: Notation = Notation {}) -> Bool {
+  marked.parse(marked.render(fixture, notation), notation) == fixture
+}
+
+test "any files read back as they were rendered" (first: FilePlan, others: FilePlans) {
+  var files: List<File> = [file_from(first)]
+  for plan in others {
+    file = file_from(plan)
+    if files.all(earlier => earlier.name != file.name) { files.push(file) }
+  }
+
+  for comment in ["//", "#", "", "<", "|", "日", "\u{600}"] {
+    expect reads_back(Fixture.new(files), Notation { comment })
+  }
+}
+
+test "any text, label and notation read back" (text: Text, label: Text, notation: Notation) {
+  spans = boundaries(text).map(at => Span { start: at, end: text.size, label })
+  expect reads_back(Fixture.of(File.new(text, spans, label)), notation)
+}
+
+fn every_span(text: Str, label: Str) -> List<Span> {
+  offsets = boundaries(text)
+  offsets.flat_map(start => {
+    offsets.filter(end => end >= start).map(end => Span { start, end, label })
+  })
+}
+
+test "every three spans of a short text read back, however they overlap" {
+  set_time_limit(120s)
+  text = "ab<|\n"
+  for first in every_span(text, "a") {
+    for second in every_span(text, "a") {
+      for third in every_span(text, "a") + every_span(text, "b") {
+        expect reads_back(Fixture.of(File.new(text, [first, second, third])))
+      }
+    }
+  }
+}
+
+test "every span reads back beside every two pieces, in the first file and in the last" {
+  set_time_limit(120s)
+  for left in pieces {
+    for right in pieces {
+      text = "// {left}{right}"
+      for span in every_span(text, right).filter(span => span.end - span.start <= 4) {
+        files = ["", "last{left}"].map(name => File.new(text, [span], name))
+        expect reads_back(Fixture.new(files))
+      }
+    }
+  }
+}
