@@ -20,6 +20,7 @@ pub type Fixture = fixtures.Fixture
 pub type InvalidSpan = files.InvalidSpan
 pub type InvalidFiles = fixtures.InvalidFiles
 pub type Notation = carets.Notation
+pub type Style = renderer.Style
 pub type ParseError = errors.ParseError
 pub type Problem = errors.Problem
 
@@ -35,10 +36,10 @@ pub fn parse_file(source: Str, notation: Notation = Notation {}) -> File fails P
 }
 
 // Writes a fixture's files with marks for their spans.
-pub fn render(fixture: Fixture, notation: Notation = Notation {}) -> Text {
+pub fn render(fixture: Fixture, notation: Notation = Notation {}, style: Style = :inline) -> Text {
   claim parse(result, notation) == fixture
 
-  source = renderer.render(fixture, notation)
+  source = renderer.render(fixture, notation, style)
 
   // Callers save this over their fixtures, where a wrong span would become the expected one.
   parsed = parse(source, notation) catch error { panic("a rendered fixture is invalid: {error}") }
@@ -47,6 +48,6 @@ pub fn render(fixture: Fixture, notation: Notation = Notation {}) -> Text {
 }
 
 // Renders a fixture that has just this file.
-pub fn render_file(file: File, notation: Notation = Notation {}) -> Text {
-  render(Fixture.of(file), notation)
+pub fn render_file(file: File, notation: Notation = Notation {}, style: Style = :inline) -> Text {
+  render(Fixture.of(file), notation, style)
 }

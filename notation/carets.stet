@@ -1,7 +1,8 @@
 // The spelling of caret lines, which are comments such as `//  ^^^ label`.
 
 import scan { Scanner }
-import ./columns { TabWidth }
+import ../core/files { Span }
+import ./columns { Columns, TabWidth }
 import ./errors { Mistake, Problem }
 import ./lines { Line }
 import ./marks
@@ -75,4 +76,45 @@ pub fn escape(content: Str, notation: Notation) -> Text {
   } else {
     content
   }
+}
+
+// Returns a caret line for each of the spans, which are sorted and begin on this line. Returns none
+// if carets can't point at one of them exactly.
+pub fn draw(line: Line, spans: [Span], notation: Notation) -> List<Text>? {
+  first = spans.first() else return []
+  measured = Columns.new(line.body, notation.tab_width)
+  lead = try choose_lead(line.body, try measured.column_at(first.start - line.start), notation)
+  lead_width = columns.advance(0, lead, notation.tab_width)
+
+  var drawn = List<Text>()
+  for span in spans {
+    if span.is_empty() { return none }
+    from = try measured.column_at(span.start - line.start)
+    to = try measured.column_at(span.end - line.start)
+    drawn.push(
+      "{lead}{" ".repeat(from - lead_width)}{"^".repeat(to - from)}{spell_label(span.label)}"
+    )
+  }
+
+  drawn
+}
+
+// Returns the comment sign, indented like the line above if that leaves room for the first caret.
+fn choose_lead(above: Str, first_caret: Int, notation: Notation) -> Text? {
+  indent = above[..above.skip(0, blanks)]
+  for lead in [indent + notation.comment, notation.comment] {
+    if columns.advance(0, lead, notation.tab_width) <= first_caret { return lead }
+  }
+
+  none
+}
+
+fn spell_label(label: Str) -> Text {
+  if label.is_empty() { return "" }
+  needs_quotes = label.starts_with(`"`)
+    or label.has_controls()
+    or label != label.trim_chars(blanks)
+    or has_later_carets(label)
+
+  " {if needs_quotes { names.quote(label) } else { label }}"
 }

@@ -35,6 +35,12 @@ pub fn Columns.offsets_under(self, from: Int, to: Int) -> (Size, Size)? {
   (start.offset, end.offset)
 }
 
+// Returns none unless the offset is in the line, and between two graphemes or at either end.
+pub fn Columns.column_at(self, offset: Int) -> Int? {
+  edge = try @edges.get(@edges.partition_point(edge => edge.offset < offset))
+  if edge.offset == offset { edge.column } else { none }
+}
+
 // Returns the column that follows a text which begins at `from`.
 pub fn advance(from: Int, text: Str, tab_width: TabWidth) -> Int {
   var column = from

@@ -28,5 +28,7 @@ pub fn Line.last_offset(self) -> Int {
 // Returns a line ending that can be put after this text and taken off again. After a CR, a bare LF
 // would take the CR with it.
 pub fn ending_after(text: Str) -> Str {
+  from constants
+
   if text.ends_with("\r") { "\r\n" } else { "\n" }
 }

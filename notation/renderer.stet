@@ -1,6 +1,6 @@
 // Writes files and their spans as a fixture that the parser reads back.
 
-import ../core/files { File }
+import ../core/files { File, Span }
 import ../core/fixtures { Fixture }
 import ./carets { Notation }
 import ./headers
@@ -8,12 +8,15 @@ import ./lines { Line }
 import ./marks
 import ./placing { PlacedMark }
 
-pub fn render(fixture: Fixture, notation: Notation) -> Text {
+// `:carets` uses caret lines where they can show all of a line's spans, and inline marks elsewhere.
+pub type Style = inline | carets
+
+pub fn render(fixture: Fixture, notation: Notation, style: Style) -> Text {
   has_headers = fixture.files.size > 1 or not fixture.files[0].name.is_empty()
   var out = ""
   for index, file in fixture.files {
     if has_headers { out.add("{headers.spell(file.name)}\n") }
-    section = render_section(file, notation)
+    section = render_section(file, notation, style)
     out.add(section)
 
     // The next header has to begin a line.
@@ -25,15 +28,46 @@ pub fn render(fixture: Fixture, notation: Notation) -> Text {
   out
 }
 
-fn render_section(file: File, notation: Notation) -> Text {
-  placed = placing.place(file.spans)
+fn render_section(file: File, notation: Notation, style: Style) -> Text {
+  all = lines.split(file.text)
+  layout = lay_out(file.spans, all, notation, style)
+  placed = placing.place(layout.inline_spans)
+
   var out = ""
-  for line in lines.split(file.text) {
+  for index, line in all {
     content = render_content(line, on_line(placed, line, mark => mark.offset))
     out.add(carets.escape(content, notation))
+    for caret_line in layout.caret_lines[index] {
+      if line.ending.is_empty() { out.add(lines.ending_after(out)) }
+      out.add(caret_line + line.ending)
+    }
   }
 
   out
+}
+
+// Each span is in one of the two. `caret_lines` has an entry for each line of the text.
+type Layout { inline_spans: List<Span> = [], caret_lines: List<List<Text>> = [] }
+
+// Carets count the clean line's columns, so under a line that has inline marks or escapes, they'd
+// seem to point at the wrong text. A line therefore gets carets for all of its spans or for none.
+fn lay_out(spans: [Span], all: [Line], notation: Notation, style: Style) -> Layout {
+  ends = spans.map(span => span.end).sorted()
+  var layout = Layout {}
+  for line in all {
+    starting = on_line(spans, line, span => span.start)
+
+    // Counting is enough, since `draw` refuses a span that starts here and ends on a later line.
+    closes_earlier_span = on_line(ends, line, end => end).size > starting.size
+    needs_escape = line.body.contains(marks.sign) or carets.is_caret_line(line.body, notation)
+    may_draw = style is :carets and not closes_earlier_span and not needs_escape
+
+    drawn = if may_draw { carets.draw(line, starting, notation) } else { none }
+    if drawn is none { layout.inline_spans.extend(starting) }
+    layout.caret_lines.push(drawn else [])
+  }
+
+  layout
 }
 
 // Returns the items that are on a line, from a list that's sorted by offset.

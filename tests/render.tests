@@ -1,4 +1,4 @@
-import marked { File, Fixture, Span }
+import marked { File, Notation, Span }
 
 test "a fixture in the renderer's own spelling is written back as it was" {
   source = each(
@@ -28,4 +28,51 @@ test "a program's own spans are written into the clean text" {
   file = marked.parse_file("<|old>one<|/> two")
   found = file.with_spans([Span { start: 7, end: 7 }, Span { start: 0, end: 7, label: "new" }])
   expect marked.render_file(found) == "<|new>one two<|/><|>"
+}
+
+fn with_carets(source: Str, notation: Notation = Notation {}) -> Text {
+  marked.render(marked.parse(source, notation), notation, :carets)
+}
+
+test "the caret style stacks a line for each span, in order" {
+  expect with_carets("let <|a>x <|b>=<|/a> 1<|/b>\nend\n")
+    == "let x = 1\n//  ^^^ a\n//    ^^^ b\nend\n"
+}
+
+test "a fixture in the caret style is written back as it was" {
+  source = each(
+    "abc\n//^",
+    "abc\r\n//^ two words\r\n",
+    "abc\r\r\n//^",
+    "    run(x)\n    //  ^ indented\n",
+    "    run(x)\n//  ^^^ no room\n//      ^\n",
+    "\trun(x)\n\t//  ^\n",
+    "日本語\n//^^ wide\n",
+    "abcdef\n//^ \" a\"\n// ^ \"^\"\n//  ^ \"a\\nb\"\n//   ^ \"\\\"\"\n",
+    "<|file a>\nabc\n//^\n<|no newline>\n<|file b>\n",
+  )
+
+  expect with_carets(source) == source
+}
+
+expect with_carets("<|x>ab<|/>\n", Notation { comment: "" }) == "ab\n^^ x\n"
+expect with_carets("a<|x>b<|/>\n", Notation { comment: "#" }) == "ab\n#^ x\n"
+
+test "a line keeps inline marks if carets can't show all of its spans, or would look shifted" {
+  source = each(
+    "<|x>a<|/>bc\n",
+    "abc<|>\n",
+    "<|>ab<|x>c<|/>\n",
+    "ab<|x>c\n<|/>",
+    "ab<|x>c\nd<|/>ef<|y>g<|/>\n",
+    "ab<|x>e<|/>\u{301}\n",
+    "<|| <|x>a<|/>\n",
+    "// <|^ <|x>a<|/>\n",
+  )
+
+  expect with_carets(source) == source
+}
+
+test "a line inside a longer range can still have carets" {
+  expect with_carets("<|x>1\nab<|y>c<|/>\n2<|/x>") == "<|x>1\nabc\n//^ y\n2<|/>"
 }

@@ -1,6 +1,6 @@
 // Random text seldom looks like a mark, so these tests build theirs from pieces of the notation.
 
-import marked { File, Fixture, Notation, Span }
+import marked { File, Fixture, Notation, Span, Style }
 
 const pieces: List<Text> = [
   "abc",
@@ -59,7 +59,7 @@ fn file_from(plan: FilePlan) -> File {
 }
 
 fn reads_back(fixture: Fixture, notation: Notation = Notation {}) -> Bool {
-  marked.parse(marked.render(fixture, notation), notation) == fixture
+  Style.all.all(style => marked.parse(marked.render(fixture, notation, style), notation) == fixture)
 }
 
 test "any files read back as they were rendered" (first: FilePlan, others: FilePlans) {
@@ -88,7 +88,7 @@ fn every_span(text: Str, label: Str) -> List<Span> {
 
 test "every three spans of a short text read back, however they overlap" {
   set_time_limit(120s)
-  text = "ab<|\n"
+  text = "  ab\n<|"
   for first in every_span(text, "a") {
     for second in every_span(text, "a") {
       for third in every_span(text, "a") + every_span(text, "b") {
