@@ -19,6 +19,7 @@ pub type File = files.File
 pub type Fixture = fixtures.Fixture
 pub type InvalidSpan = files.InvalidSpan
 pub type InvalidFiles = fixtures.InvalidFiles
+pub type LookupError = files.LookupError
 pub type Notation = carets.Notation
 pub type Style = renderer.Style
 pub type ParseError = errors.ParseError

@@ -7,6 +7,8 @@ Span is Ordered
 
 pub fn Span.is_empty(self) -> Bool { @start == @end }
 
+pub fn Span.is_cursor(self, label: Str = "") -> Bool { @is_empty() and @label == label }
+
 // Whether the span runs forward, stays inside the text and splits no character.
 pub fn Span.fits(self, text: Str) -> Bool {
   claim result == (text.slice(@start, @end) is not none)
@@ -59,4 +61,53 @@ pub fn File.text_of(self, span: Span) -> Str {
   require span.fits(@text)
 
   @text[span.start..span.end]
+}
+
+// Each case holds the name or label that was asked for.
+pub type LookupError =
+  | no_file(Text)
+  | no_span(Text)
+  | several_spans(Text)
+  | no_cursor(Text)
+  | several_cursors(Text)
+
+LookupError is Shown {
+  fn text(self) -> Text {
+    match self {
+      :no_file(name) => "no file is named \"{name}\""
+      :no_span(label) => "no span is labeled \"{label}\""
+      :several_spans(label) => "several spans are labeled \"{label}\""
+      :no_cursor(label) => "no cursor is labeled \"{label}\""
+      :several_cursors(label) => "several cursors are labeled \"{label}\""
+    }
+  }
+}
+
+// Returns all the spans that have this label, in order.
+pub fn File.spans_labeled(self, label: Str) -> List<Span> {
+  @spans.filter(span => span.label == label)
+}
+
+// Returns the only span that has this label.
+pub fn File.span(self, label: Str) -> Span fails LookupError {
+  claim succeeds == (@spans.count(span => span.label == label) == 1)
+  claim if succeeds { result.label == label and @spans.has(result) }
+
+  match @spans_labeled(label) {
+    [only] => only
+    [] => fail :no_span(label)
+    else => fail :several_spans(label)
+  }
+}
+
+// Returns the offset of the only empty span that has this label.
+pub fn File.cursor(self, label: Str = "") -> Int fails LookupError {
+  claim succeeds == (@spans.count(span => span.start == span.end and span.label == label) == 1)
+  claim if succeeds { @spans.has(Span { start: result, end: result, label }) }
+
+  match @spans.filter(span => span.is_cursor(label)) {
+    [only] => only.start
+    [] => fail :no_cursor(label)
+    else => fail :several_cursors(label)
+  }
 }

@@ -1,6 +1,6 @@
 // Several named files that make up one test.
 
-import ./files { File }
+import ./files { File, LookupError }
 
 // The files are in the order that they were written.
 pub type Fixture { pub readonly files: List<File> }
@@ -44,3 +44,19 @@ pub fn Fixture.new(take files: List<File>) -> Fixture fails InvalidFiles {
 }
 
 pub fn Fixture.of(take file: File) -> Fixture { Fixture { files: [file] } }
+
+pub fn Fixture.file(self, name: Str) -> read File fails LookupError {
+  claim succeeds == @files.any(file => file.name == name)
+  claim if succeeds { result.name == name and @files.has(result) }
+
+  @files.first_where(file => file.name == name) else fail :no_file(name)
+}
+
+// Returns the file and the offset of the only cursor in any file that has this label.
+pub fn Fixture.cursor(self, label: Str = "") -> (File, Int) fails LookupError {
+  match @files.filter(file => file.spans.any(span => span.is_cursor(label))) {
+    [only] => (only, only.cursor(label))
+    [] => fail :no_cursor(label)
+    else => fail :several_cursors(label)
+  }
+}
