@@ -2,6 +2,7 @@
 
 pub module
 
+import diff
 import ./core/files
 import ./core/fixtures
 import ./notation/carets
@@ -51,4 +52,48 @@ pub fn render(fixture: Fixture, notation: Notation = Notation {}, style: Style =
 // Renders a fixture that has just this file.
 pub fn render_file(file: File, notation: Notation = Notation {}, style: Style = :inline) -> Text {
   render(Fixture.of(file), notation, style)
+}
+
+// Two fixtures that differ, both rendered. To accept the actual one, save it over the old fixture.
+pub data Mismatch { expected: Text, actual: Text }
+
+// Returns the hunks of a unified diff, from the expected fixture to the actual one.
+pub fn Mismatch.diff(self) -> Text {
+  diff.unified(@expected, @actual, 3).into_text() else panic("a diff only cuts between lines")
+}
+
+Mismatch is Shown {
+  fn text(self) -> Text { "--- expected\n+++ actual\n{@diff()}" }
+}
+
+// Fails unless the fixtures have the same files in the same order, with the same texts and spans.
+pub fn check(
+  expected: Fixture,
+  actual: Fixture,
+  notation: Notation = Notation {},
+  style: Style = :inline,
+) fails Mismatch {
+  claim succeeds == (expected.files == actual.files)
+
+  if expected != actual {
+    fail Mismatch {
+      expected: render(expected, notation, style),
+      actual: render(actual, notation, style),
+    }
+  }
+}
+
+// Fails unless the files have the same name, text and spans.
+pub fn check_file(
+  expected: File,
+  actual: File,
+  notation: Notation = Notation {},
+  style: Style = :inline,
+) fails Mismatch {
+  claim succeeds
+    == (expected.name == actual.name
+      and expected.text == actual.text
+      and expected.spans == actual.spans)
+
+  check(Fixture.of(expected), Fixture.of(actual), notation, style)
 }
