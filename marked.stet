@@ -5,6 +5,7 @@ pub module
 import diff
 import ./core/files
 import ./core/fixtures
+import ./core/positions
 import ./notation/carets
 import ./notation/errors
 import ./notation/parser
@@ -18,6 +19,8 @@ pub type CommentSign = carets.CommentSign
 pub type Span = files.Span
 pub type File = files.File
 pub type Fixture = fixtures.Fixture
+pub type Position = positions.Position
+pub type Unit = positions.Unit
 pub type InvalidSpan = files.InvalidSpan
 pub type InvalidFiles = fixtures.InvalidFiles
 pub type LookupError = files.LookupError

@@ -1,5 +1,7 @@
 // A clean text and the spans in it. Nothing here knows how marks are written.
 
+import ./positions { Position, Unit }
+
 // The bytes of a text from `start` up to but not including `end`. A cursor is an empty span.
 pub data Span { start: Int, end: Int, label: Text = "" }
 
@@ -61,6 +63,16 @@ pub fn File.text_of(self, span: Span) -> Str {
   require span.fits(@text)
 
   @text[span.start..span.end]
+}
+
+// Returns none if the offset is outside the text or splits a character.
+pub fn File.position_at(self, offset: Int, unit: Unit = :chars) -> Position? {
+  positions.position_at(@text, offset, unit)
+}
+
+// Returns none if the position is past the end of its line or of the text, or splits a character.
+pub fn File.offset_at(self, position: Position, unit: Unit = :chars) -> Int? {
+  positions.offset_at(@text, position, unit)
 }
 
 // Each case holds the name or label that was asked for.

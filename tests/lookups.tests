@@ -1,4 +1,4 @@
-import marked { LookupError }
+import marked { LookupError, Position }
 
 test "a label finds its spans" {
   file = marked.parse_file("<|def>x<|/> = <|use>y<|/> + <|use>z<|/>")
@@ -24,6 +24,12 @@ test "files and cursors are found across a fixture" {
   expect fixture.cursor("typo") fails :no_cursor("typo")
   expect fixture.cursor("both") fails :several_cursors("both")
   expect fixture.cursor("twice") fails :several_cursors("twice")
+}
+
+test "lines and columns are those of the clean text" {
+  file = marked.parse_file("one\n//^\n<|x>😀<|/><|>")
+  expect file.position_at(file.cursor()) == Position { line: 1, column: 1 }
+  expect file.offset_at(Position { line: 1, column: 2 }, :utf16) == file.cursor()
 }
 
 test "an error names what was asked for" {
