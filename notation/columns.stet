@@ -2,7 +2,8 @@
 
 import unicode
 
-pub type TabWidth = Int where it >= 1
+// The renderer writes a character for each column, so an absurd width would use up all memory.
+pub type TabWidth = Int where 1 <= it <= 256
 
 // Where a grapheme begins, as a byte offset in its line and as a column. Both count from 0.
 type Edge { offset: Size, column: Int }

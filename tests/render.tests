@@ -1,4 +1,4 @@
-import marked { File, Notation, Span }
+import marked { File, Notation, Span, TabWidth }
 
 test "a fixture in the renderer's own spelling is written back as it was" {
   source = each(
@@ -75,4 +75,10 @@ test "a line keeps inline marks if carets can't show all of its spans, or would 
 
 test "a line inside a longer range can still have carets" {
   expect with_carets("<|x>1\nab<|y>c<|/>\n2<|/x>") == "<|x>1\nabc\n//^ y\n2<|/>"
+}
+
+test "a tab width too large to draw is refused, and the largest is drawn" {
+  expect TabWidth.of(25_271_922_689) is none
+  expect with_carets("<|x>\t<|/>", Notation { comment: "", tab_width: 256 })
+    == "\t\n{"^".repeat(256)} x"
 }
