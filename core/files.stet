@@ -22,6 +22,7 @@ pub fn Span.fits(self, text: Str) -> Bool {
 // whatever order those came in.
 pub type File { pub readonly name: Text, pub readonly text: Text, pub readonly spans: List<Span> }
   claim every span in @spans { span.fits(@text) }
+  claim @spans.is_sorted()
 
 File is Equal
 
@@ -36,9 +37,7 @@ InvalidSpan is Shown {
 pub fn File.new(take text: Text, spans: [Span], take name: Text = "") -> File fails InvalidSpan {
   claim fails == spans.any(span => not span.fits(old text))
   claim if succeeds { result.text == old text and result.name == old name }
-  claim if succeeds {
-    is_permutation(result.spans, spans) and result.spans.is_sorted()
-  }
+  claim if succeeds { is_permutation(result.spans, spans) }
 
   for span in spans {
     if not span.fits(text) { fail InvalidSpan { span } }
@@ -51,9 +50,7 @@ pub fn File.new(take text: Text, spans: [Span], take name: Text = "") -> File fa
 pub fn File.with_spans(self, spans: [Span]) -> File fails InvalidSpan {
   claim fails == spans.any(span => not span.fits(@text))
   claim if succeeds { result.text == @text and result.name == @name }
-  claim if succeeds {
-    is_permutation(result.spans, spans) and result.spans.is_sorted()
-  }
+  claim if succeeds { is_permutation(result.spans, spans) }
 
   File.new(@text, spans, @name)
 }

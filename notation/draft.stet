@@ -54,6 +54,11 @@ fn Draft.add_mark(edit self, mark: Mark, at: Size) fails Mistake {
   claim @text == old @text and @held_ending == old @held_ending
   claim (old @spans).is_prefix_of(@spans)
 
+  // A cursor or a closing mark adds one span, which ends where the clean text has got to.
+  claim if succeeds and mark is not :open(_) {
+    @spans.size == old @spans.size + 1 and @spans[@spans.size - 1].end == @text.size
+  }
+
   here = @text.size
   match mark {
     :cursor(label) => @spans.push(Span { start: here, end: here, label })
@@ -73,6 +78,12 @@ pub fn Draft.add_carets(edit self, carets: CaretLine, tab_width: TabWidth) fails
   // was found before it.
   claim @text == old @text and @held_ending == old @held_ending and @line_start == old @line_start
   claim (old @spans).is_prefix_of(@spans)
+
+  // Each run adds one span, which doesn't reach back to an earlier line.
+  claim if succeeds { @spans.size == old @spans.size + carets.runs.size }
+  claim every i in old @spans.size..@spans.size {
+    @line_start is some(start) and start <= @spans[i].start
+  }
 
   line_start = @line_start
     else fail Mistake { problem: :no_line_above, at: carets.runs[0].written_at }
