@@ -83,14 +83,13 @@ pub fn escape(content: Str, notation: Notation) -> Text {
 pub fn draw(line: Line, spans: [Span], notation: Notation) -> List<Text>? {
   first = spans.first() else return []
   measured = Columns.new(line.body, notation.tab_width)
-  lead = try choose_lead(line.body, try measured.column_at(first.start - line.start), notation)
+  (first_caret, _) = try measured.columns_of(first.start - line.start, first.end - line.start)
+  lead = try choose_lead(line.body, first_caret, notation)
   lead_width = columns.advance(0, lead, notation.tab_width)
 
   var drawn = List<Text>()
   for span in spans {
-    if span.is_empty() { return none }
-    from = try measured.column_at(span.start - line.start)
-    to = try measured.column_at(span.end - line.start)
+    (from, to) = try measured.columns_of(span.start - line.start, span.end - line.start)
     drawn.push(
       "{lead}{" ".repeat(from - lead_width)}{"^".repeat(to - from)}{spell_label(span.label)}"
     )

@@ -8,7 +8,8 @@ pub type TabWidth = Int where 1 <= it <= 256
 // Where a grapheme begins, as a byte offset in its line and as a column. Both count from 0.
 type Edge { offset: Size, column: Int }
 
-// The edges rise in both offset and column. The last one is the end of the line.
+// The edges are in order, and the last one is the end of the line. An invisible grapheme takes no
+// column, so its two edges share one.
 pub type Columns { edges: List<Edge> }
 
 pub fn Columns.new(line: Str, tab_width: TabWidth) -> Columns {
@@ -36,10 +37,20 @@ pub fn Columns.offsets_under(self, from: Int, to: Int) -> (Size, Size)? {
   (start.offset, end.offset)
 }
 
-// Returns none unless the offset is in the line, and between two graphemes or at either end.
-pub fn Columns.column_at(self, offset: Int) -> Int? {
-  edge = try @edges.get(@edges.partition_point(edge => edge.offset < offset))
-  if edge.offset == offset { edge.column } else { none }
+// Returns the columns whose `offsets_under` are exactly these. There are none if the range is
+// empty, leaves the line, splits a grapheme or has an invisible one at either end.
+pub fn Columns.columns_of(self, start: Int, end: Int) -> (Int, Int)? {
+  from = try @column_from(start)
+  to = try @column_from(end)
+  if from < to and @offsets_under(from, to) is some(under) and under.0 == start and under.1 == end {
+    (from, to)
+  } else {
+    none
+  }
+}
+
+fn Columns.column_from(self, offset: Int) -> Int? {
+  @edges.get(@edges.partition_point(edge => edge.offset < offset))?.column
 }
 
 // Returns the column that follows a text which begins at `from`.
@@ -50,9 +61,6 @@ pub fn advance(from: Int, text: Str, tab_width: TabWidth) -> Int {
 }
 
 fn step(column: Int, grapheme: Str, tab_width: TabWidth) -> Int {
-  // Even an invisible character gets a column, or no caret could point at it.
-  claim result > column
-
   if grapheme == "\t" { return (column + 1).round_up(tab_width) }
-  column + max(unicode.display_width(grapheme), 1)
+  column + unicode.display_width(grapheme)
 }

@@ -18,7 +18,7 @@ pub fn parse(source: Str, notation: Notation) -> Fixture fails Mistake {
   if header_lines.is_empty() { return Fixture.of(parse_section("", all, notation)) }
 
   sections = all.split_where(line => headers.is_header(line.body))
-  if sections[0].first_where(line => not line.body.is_blank()) is some(line) {
+  if sections[0].first_where(line => not headers.is_padding(line.body)) is some(line) {
     fail Mistake { problem: :text_before_first_file, at: line.start }
   }
 

@@ -50,7 +50,11 @@ test "columns are those that an editor shows" {
   expect covered("日本語\n// ^^") == ["本語"]
   expect covered("abe\u{301}c\n//^") == ["e\u{301}"]
   expect covered("ab👨‍👩‍👧c\n//^ ^") == ["👨‍👩‍👧", "c"]
-  expect covered("ab\u{200b}c\n//^") == ["\u{200b}"]
+}
+
+test "an invisible character, such as a byte order mark, takes no column" {
+  expect covered("\u{feff}abc\n//^") == ["c"]
+  expect covered("ab\u{200b}c\u{200b}d\u{200b}\n//^^") == ["c\u{200b}d"]
 }
 
 test "a tab reaches the next tab stop" {

@@ -32,6 +32,10 @@ test "blank lines before the first header, and spaces around one, are ignored" {
   expect files_of("\n \r\n  <|file a> \r\nx\r\n") == [("a", "x\r\n", "")]
 }
 
+test "a byte order mark before the first header is ignored" {
+  expect files_of("\u{feff}{each("", "\n")}<|file a>\nx") == [("a", "x", "")]
+}
+
 test "a file can end without a line ending" {
   ending = each("\n", "\r\n")
   source = ["<|file a>", "abc", "//^", "<|no newline>", "<|file b>", "<|>", "<|no newline>", ""]

@@ -66,6 +66,7 @@ test "a line keeps inline marks if carets can't show all of its spans, or would 
     "ab<|x>c\n<|/>",
     "ab<|x>c\nd<|/>ef<|y>g<|/>\n",
     "ab<|x>e<|/>\u{301}\n",
+    "ab<|x>\u{200b}c<|/>\n",
     "<|| <|x>a<|/>\n",
     "// <|^ <|x>a<|/>\n",
   )
