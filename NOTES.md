@@ -15,6 +15,20 @@
 3. Stacked caret lines all point to the nearest content line above them, in their own file.
 4. If I render any valid spans and parse the result, I get the same text and spans, including empty
    ones.
-5. A mistyped mark is refused, with its line and column. It never passes for text.
+5. Whatever begins like a mark or a caret line, and isn't one, is refused with its line and column.
+   It never passes for text.
 6. My test never passes by accident: a comparison fails on any difference, and looking up a label
    that's missing or ambiguous fails too.
+
+## Other rules
+- A blank line is a content line, so carets don't look past it.
+- Text is kept byte for byte, with its indentation and its LF or CR LF. A lone CR doesn't end a line.
+- If a fixture ends with a caret line that has no line ending, its text has no final one either.
+- A fixture without headers is one file, whose name is empty. With headers, only blank lines and a
+  byte order mark may come before the first, and they're dropped.
+- An invisible character takes no column, so carets can't begin or end a span on one.
+- A closing mark ends the latest open range that has its label and number.
+- A comment sign may be empty, and can't have a space, a `^` or a `<|`. A tab width is 1 to 256.
+- A `ParseError`'s line and column are in the fixture as written, and count characters from 1.
+- The order of files matters to `check`.
+- Rendering writes one style throughout, and doesn't remember how each span was first marked.

@@ -1,4 +1,8 @@
-// Reads test fixtures whose positions are marked in the text itself.
+// Reads test fixtures whose positions are marked in the text itself, and writes a program's actual
+// spans back in the same notation, which README.md describes.
+//
+//     file = marked.parse_file("let <|def>x<|/> = 1; print(<|>x)")
+//     expect definition_at(file.text, file.cursor()) == file.span("def")
 
 pub module
 
@@ -40,7 +44,7 @@ pub fn parse_file(source: Str, notation: Notation = Notation {}) -> File fails P
   parser.parse_file(source, notation) catch mistake { fail mistake.locate(source) }
 }
 
-// Writes a fixture's files with marks for their spans.
+// Writes a fixture's files with marks for their spans. It can write any spans, in either style.
 pub fn render(fixture: Fixture, notation: Notation = Notation {}, style: Style = :inline) -> Text {
   claim parse(result, notation) == fixture
 
