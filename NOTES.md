@@ -22,6 +22,8 @@
 
 ## Other rules
 - A blank line is a content line, so carets don't look past it.
+- A line is a caret line even if marks stand before its first caret, and is then refused. Only `<|^`
+  makes it text.
 - Text is kept byte for byte, with its indentation and its LF or CR LF. A lone CR doesn't end a line.
 - If a fixture ends with a caret line that has no line ending, its text has no final one either.
 - A fixture without headers is one file, whose name is empty. With headers, only blank lines and a

@@ -62,7 +62,8 @@ let total = total + 1
 - A label or a file name needs quotes if it has a space or any of `< > | " #`, and so does an inline
   label that begins with `/` or `^`. On a caret line, the label is the rest of the line, and only
   needs quotes if it begins with `"` or has a word that begins with `^`.
-- Any other `<|` in the text, a range that isn't closed, and carets past their line are errors.
+- Any other `<|` in the text, a range that isn't closed, carets past their line and a mark on a
+  caret line are errors.
 - For another language, pass `Notation { comment: "#", tab_width: 8 }` to any of the `marked.`
   calls. The defaults are `//` and 4.
 

@@ -28,6 +28,16 @@ pub fn is_caret_line(body: Str, notation: Notation) -> Bool {
   after_comment.trim_start_chars(blanks).starts_with("^")
 }
 
+// Returns the offset of a line's first mark, if only its marks keep it from being a caret line. As
+// text, `//<|>^ a` would silently lose its span.
+pub fn find_stray_mark(body: Str, notation: Notation) -> Size? {
+  if body.has('^') and is_caret_line(marks.text_before_escape(body), notation) {
+    body.find_bytes(marks.sign)
+  } else {
+    none
+  }
+}
+
 // Reads a line that `is_caret_line` has accepted.
 pub fn read(line: Line, notation: Notation) -> CaretLine fails Mistake {
   var scanner = scan.new(line.body), runs = List<Run>()
@@ -69,13 +79,9 @@ fn read_label(edit scanner: Scanner) -> Text fails Problem {
 // In `// ^ a  ^ b`, the author meant two spans, and would silently get one labeled "a  ^ b".
 fn has_later_carets(label: Str) -> Bool { label.words().any(word => word.starts_with("^")) }
 
-// Writes a content line so that it isn't taken for a caret line.
-pub fn escape(content: Str, notation: Notation) -> Text {
-  if is_caret_line(content, notation) {
-    content.replace_first("^", "{marks.sign}^")
-  } else {
-    content
-  }
+// Returns the offset of the caret that has to be escaped, if a clean line looks like a caret line.
+pub fn find_caret_to_escape(clean: Str, notation: Notation) -> Size? {
+  if is_caret_line(clean, notation) { clean.find('^') } else { none }
 }
 
 // Returns a caret line for each of the spans, which are sorted and begin on this line. Returns none

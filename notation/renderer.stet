@@ -35,8 +35,7 @@ fn render_section(file: File, notation: Notation, style: Style) -> Text {
 
   var out = ""
   for index, line in all {
-    content = render_content(line, on_line(placed, line, mark => mark.offset))
-    out.add(carets.escape(content, notation))
+    out.add(render_content(line, on_line(placed, line, mark => mark.offset), notation))
     for caret_line in layout.caret_lines[index] {
       if line.ending.is_empty() { out.add(lines.ending_after(out)) }
       out.add(caret_line + line.ending)
@@ -78,14 +77,24 @@ fn on_line<T>(items: [T], line: Line, offset_of: fn(T) -> Int) -> [T] {
 }
 
 // Returns a line with its marks and its ending, since a mark may stand between a CR and its LF.
-fn render_content(line: Line, placed: [PlacedMark]) -> Text {
+fn render_content(line: Line, placed: [PlacedMark], notation: Notation) -> Text {
   text = line.body + line.ending
+  caret = carets.find_caret_to_escape(line.body, notation)
   var out = "", written = 0
   for PlacedMark { offset, mark } in placed {
-    out.add(marks.escape(text[written..offset - line.start]))
+    out.add(escape_between(text, written, offset - line.start, caret))
     out.add(marks.spell(mark))
     written = offset - line.start
   }
 
-  out + marks.escape(text[written..])
+  out + escape_between(text, written, text.size, caret)
+}
+
+// Writes a part of a line. If that includes the offset `caret`, the caret there is escaped too.
+fn escape_between(text: Str, from: Int, to: Int, caret: Size?) -> Text {
+  if caret is some(at) and from <= at < to {
+    "{marks.escape(text[from..at])}{marks.sign}^{marks.escape(text[at + 1..to])}"
+  } else {
+    marks.escape(text[from..to])
+  }
 }

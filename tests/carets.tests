@@ -92,6 +92,26 @@ test "a caret line that can't be meant as it reads is refused" {
   expect marked.parse_file("abcdef\n{line}\n") fails ParseError { problem, line: 2, column }
 }
 
+test "a mark before a line's first caret is refused, and doesn't turn the line into text" {
+  (line, column) = each(
+    ("//<|>^ a", 3),
+    ("<|>//^ a", 1),
+    ("/<|>/^ a", 2),
+    (" <|b^>//<|/> ^", 2),
+    (`//<|>^ "<|^"`, 3),
+  )
+
+  expect marked.parse_file("abcd\n{line}\n") fails ParseError {
+    problem: :mark_on_caret_line,
+    line: 2,
+    column,
+  }
+}
+
+test "a comment whose caret is escaped may have marks" {
+  expect parsed("<|>//<|b^><|^<|/>^ a") == ("//^^ a", "0..0, 2..3 b^")
+}
+
 test "carets need a line above them, and don't look past a blank one" {
   expect marked.parse_file("//^\nabc") fails ParseError {
     problem: :no_line_above,

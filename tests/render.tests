@@ -15,7 +15,8 @@ test "a fixture in the renderer's own spelling is written back as it was" {
     "a\r<|>\n",
     `<|"">1<|/><|"two words"|>2<|"/"|>3<|"^"|>4<|"\"\\\n\r\t"|>`,
     "<||> <|||<<|>|\n<||file a>\n",
-    "  // <|^^ text\n//<|>^\n",
+    "  // <|^^ text\n//<|><|^\n",
+    "<|a^>// <|/><|^<|>^\n",
     "<|file /a.rs>\n1\n<|file \"b c\">\n<|file \"\">\n2",
     "<|file a>\n1\n<|no newline>\n<|file b>\n<|>\n<|no newline>\n<|file c>\n",
     "<|file a>\n1\r\r\n<|no newline>\n<|file b>\n",
