@@ -61,7 +61,7 @@ let total = total + 1
   it. The comment sign takes up the first columns, so mark those inline.
 - A label or a file name needs quotes if it has a space or any of `< > | " #`, and so does an inline
   label that begins with `/` or `^`. On a caret line, the label is the rest of the line, and only
-  needs quotes if it begins with `"` or has a word that begins with `^`.
+  needs quotes if it begins with `"`, has a `<|` or has a word that begins with `^`.
 - Any other `<|` in the text, a range that isn't closed, carets past their line and a mark on a
   caret line are errors.
 - For another language, pass `Notation { comment: "#", tab_width: 8 }` to any of the `marked.`

@@ -67,6 +67,7 @@ pub fn read(line: Line, notation: Notation) -> CaretLine fails Mistake {
 fn read_label(edit scanner: Scanner) -> Text fails Problem {
   if not scanner.eat(`"`) {
     if has_later_carets(scanner.rest) { fail :carets_after_label }
+    if scanner.rest.contains(marks.sign) { fail :mark_in_label }
     return scanner.rest.trim_end_chars(blanks)
   }
 
@@ -120,6 +121,7 @@ fn spell_label(label: Str) -> Text {
     or label.has_controls()
     or label != label.trim_chars(blanks)
     or has_later_carets(label)
+    or label.contains(marks.sign)
 
   " {if needs_quotes { names.quote(label) } else { label }}"
 }

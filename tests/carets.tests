@@ -87,6 +87,10 @@ test "a caret line that can't be meant as it reads is refused" {
     (`//^ "a" b`, :malformed_caret_line, 5),
     (`//^ "a`, :unclosed_quote, 5),
     ("//^ a ^ b", :carets_after_label, 5),
+    ("//^<|> a", :malformed_caret_line, 4),
+    ("//^ <|>a", :mark_in_label, 5),
+    ("//^ a<|>", :mark_in_label, 5),
+    ("//^ <|>^", :mark_in_label, 5),
   )
 
   expect marked.parse_file("abcdef\n{line}\n") fails ParseError { problem, line: 2, column }

@@ -50,6 +50,7 @@ test "a fixture in the caret style is written back as it was" {
     "\trun(x)\n\t//  ^\n",
     "日本語\n//^^ wide\n",
     "abcdef\n//^ \" a\"\n// ^ \"^\"\n//  ^ \"a\\nb\"\n//   ^ \"\\\"\"\n",
+    "abc\n//^ \"a <| b\"\n",
     "<|file a>\nabc\n//^\n<|no newline>\n<|file b>\n",
   )
 
