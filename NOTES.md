@@ -26,6 +26,7 @@
   makes it text.
 - Text is kept byte for byte, with its indentation and its LF or CR LF. A lone CR doesn't end a line.
 - If a fixture ends with a caret line that has no line ending, its text has no final one either.
+- A mark may stand between a CR and its LF, unless that line ending is then taken off.
 - A fixture without headers is one file, whose name is empty. With headers, only blank lines and a
   byte order mark may come before the first, and they're dropped.
 - An invisible character takes no column, so carets can't begin or end a span on one.

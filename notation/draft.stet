@@ -99,7 +99,14 @@ pub fn Draft.add_carets(edit self, carets: CaretLine, tab_width: TabWidth) fails
   @line_columns = columns
 }
 
-pub fn Draft.drop_last_ending(edit self) { @held_ending.clear() }
+pub fn Draft.drop_last_ending(edit self, at: Size) fails Mistake {
+  // A mark between a CR and its LF has put the CR in the text, where it would now stay.
+  if @held_ending == "\n" and @text.ends_with("\r") {
+    fail Mistake { problem: :mark_in_dropped_ending, at }
+  }
+
+  @held_ending.clear()
+}
 
 pub fn Draft.finish(self, name: Str) -> File fails Mistake {
   if @ranges.latest() is some(range) {

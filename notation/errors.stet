@@ -17,6 +17,7 @@ pub table Problem        | message: Str {
   malformed_header       | "a header is <|file NAME> and nothing else. Quote a name that has spaces"
   not_alone_on_line      | "this mark needs a line of its own"
   misplaced_no_newline   | "<|no newline> has to come after a file's content, as its last line"
+  mark_in_dropped_ending | "this takes off the line ending above, but a mark is between its CR and LF"
   text_before_first_file | "only blank lines may come before the first file's header"
   duplicate_file         | "an earlier file has this name"
   several_files          | "this begins a second file, where only one was expected"

@@ -54,12 +54,12 @@ fn parse_section(name: Str, section: [Line], notation: Notation) -> File fails M
         fail Mistake { problem: :misplaced_no_newline, at: line.start }
       }
 
-      draft.drop_last_ending()
+      draft.drop_last_ending(line.start)
     } else if carets.is_caret_line(line.body, notation) {
       draft.add_carets(carets.read(line, notation), notation.tab_width)
 
       // A fixture that stops at its carets has the text that it had before they were added.
-      if line.ending.is_empty() { draft.drop_last_ending() }
+      if line.ending.is_empty() { draft.drop_last_ending(line.start) }
     } else if carets.find_stray_mark(line.body, notation) is some(offset) {
       fail Mistake { problem: :mark_on_caret_line, at: line.start + offset }
     } else {

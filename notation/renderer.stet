@@ -21,7 +21,7 @@ pub fn render(fixture: Fixture, notation: Notation, style: Style) -> Text {
 
     // The next header has to begin a line.
     if index < fixture.files.size - 1 and not section.is_empty() and not section.ends_with("\n") {
-      out.add("{lines.ending_after(section)}{headers.no_newline}\n")
+      out.add("{lines.ending_after(file.text)}{headers.no_newline}\n")
     }
   }
 

@@ -42,6 +42,17 @@ test "a file can end without a line ending" {
   expect files_of(source.join(ending)) == [("a", "abc", "2..3"), ("b", "", "0..0")]
 }
 
+test "a line ending can't be taken off if a mark is inside it, since its CR would stay" {
+  last_line = each("<|no newline>", "//^")
+  expect marked.parse_file("abc\r\n{last_line}").text == "abc"
+  expect marked.parse_file("abc\r<|>\r\n{last_line}").text == "abc\r"
+  expect marked.parse_file("abc\r<|>\n{last_line}") fails ParseError {
+    problem: :mark_in_dropped_ending,
+    line: 2,
+    column: 1,
+  }
+}
+
 test "a mark never reaches into another file, and a misplaced one is refused" {
   (source, problem, line, column) = each(
     ("<|file a>\nabc\n<|file b>\n//^", Problem.no_line_above, 4, 3),

@@ -20,6 +20,7 @@ test "a fixture in the renderer's own spelling is written back as it was" {
     "<|file /a.rs>\n1\n<|file \"b c\">\n<|file \"\">\n2",
     "<|file a>\n1\n<|no newline>\n<|file b>\n<|>\n<|no newline>\n<|file c>\n",
     "<|file a>\n1\r\r\n<|no newline>\n<|file b>\n",
+    "<|file a>\n1\r<|>\r\n<|no newline>\n<|file b>\n",
   )
 
   expect marked.render(marked.parse(source)) == source
