@@ -1,105 +1,36 @@
-// Checks the parser against a plain author, who types a fixture one step at a time and notes where
-// each mark belongs. It calls none of the package's code.
+// Checks the parser against what a plain author meant.
 
-import marked { Span }
+import marked { Notation, Span }
+import ./author { Length, Meant, typed }
 
-table Piece | written: Str | clean: Str | width: Int {
-  letter    | "a"          | "a"        | 1
-  space     | " "          | " "        | 1
-  accent    | "é"          | "é"        | 1
-  wide      | "日"         | "日"       | 2
-  sign      | "<||"        | "<|"       | 2
+fn found(source: Str, notation: Notation) -> List<Meant> {
+  marked.parse(source, notation).files.map(file => {
+    Meant { name: file.name, text: file.text, spans: file.spans }
+  })
 }
 
-type Label = red | blue
-data Carets { from: u8, length: u8, label: Label }
-type Step = write(Piece) | cursor(Label) | open(Label) | close(u8) | end_line(Bool, List<Carets>)
+fn inserted(source: Str, at: Int, mark: Str) -> Text { source[..at] + mark + source[at..] }
 
-data Opened { number: Int, label: Label, start: Int }
-
-type Author {
-  source: Text = "",
-  text: Text = "",
-  spans: List<Span> = [],
-  opened: List<Opened> = [],
-  // For each column of the current line, the start and end of the character in it.
-  cells: List<(Int, Int)> = [],
+fn with_span(take files: List<Meant>, file: Int, start: Int, end: Int) -> List<Meant> {
+  files[file].spans.push(Span { start, end, label: "new" })
+  files[file].spans.sort()
+  files
 }
 
-fn Author.write(edit self, piece: Piece) {
-  @source.add(piece.written)
-  for c in piece.clean.chars {
-    start = @text.size
-    @text.push_char(c)
-    for _ in 0..piece.width / piece.clean.char_count() { @cells.push((start, @text.size)) }
-  }
+test "the parser finds the files, texts and spans that the author meant" (
+  seed: u64,
+  length: Length,
+) {
+  author = typed(seed, length)
+  expect found(author.source, author.notation) == author.files
 }
 
-fn Author.close(edit self, index: Int) {
-  range = @opened.remove(index)
-  @source.add("<|/{range.label.name}#{range.number}>")
-  @spans.push(Span { start: range.start, end: @text.size, label: range.label.name })
-}
-
-// The comment sign takes the first two columns.
-fn Author.point(edit self, carets: Carets) {
-  if @cells.size <= 2 { return }
-  first = 2 + Int(carets.from) % (@cells.size - 2)
-  last = first + Int(carets.length) % (@cells.size - first)
-  @source.add("//{" ".repeat(first - 2)}{"^".repeat(last - first + 1)} {carets.label.name}\n")
-  @spans.push(Span { start: @cells[first].0, end: @cells[last].1, label: carets.label.name })
-}
-
-fn typed(steps: [Step]) -> Author {
-  var author = Author {}
-  for number, step in steps {
-    here = author.text.size
-    match step {
-      :write(piece) => author.write(piece)
-      :cursor(label) => {
-        author.source.add("<|{label.name}|>")
-        author.spans.push(Span { start: here, end: here, label: label.name })
-      }
-      :open(label) => {
-        author.source.add("<|{label.name}#{number}>")
-        author.opened.push(Opened { number, label, start: here })
-      }
-      :close(pick) => if not author.opened.is_empty() {
-        author.close(Int(pick) % author.opened.size)
-      }
-      :end_line(is_crlf, stack) => {
-        // This leaves the carets something to point at.
-        author.write(:sign)
-        author.write(:wide)
-        ending = if is_crlf { "\r\n" } else { "\n" }
-        author.source.add(ending)
-        author.text.add(ending)
-        for carets in stack { author.point(carets) }
-        author.cells.clear()
-      }
-    }
-  }
-
-  while not author.opened.is_empty() { author.close(0) }
-  author
-}
-
-test "the parser finds the text and the spans that the author meant" (steps: List<Step>) {
-  author = typed(steps)
-  file = marked.parse_file(author.source)
-  expect file.text == author.text
-  expect file.spans == author.spans.sorted()
-}
-
-test "a cursor added anywhere moves no other mark" (steps: List<Step>) {
-  before = marked.parse_file(typed(steps).source)
-  for index in 0..=steps.size {
-    with_cursor = steps[..index] + [Step.cursor(:red)] + steps[index..]
-    after = marked.parse_file(typed(with_cursor).source)
-    offset = typed(steps[..index]).text.size
-    expect after.text == before.text
-    expect after.spans
-      == (before.spans + [Span { start: offset, end: offset, label: "red" }]).sorted()
+test "a cursor added anywhere in the text moves no other mark" (seed: u64, length: Length) {
+  author = typed(seed, length)
+  before = found(author.source, author.notation)
+  for gap in author.gaps {
+    expect found(inserted(author.source, gap.at, "<|new|>"), author.notation)
+      == with_span(before, gap.file, gap.offset, gap.offset)
   }
 }
 
