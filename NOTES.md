@@ -6,6 +6,10 @@
 - **Which columns do carets count, if the line above has inline marks?** The clean line's, since
   otherwise adding a cursor would move a caret's span. The carets then look shifted in the fixture,
   so the renderer never puts both kinds on one line.
+- **Can a mark be added inside another?** No, that retypes the other one. Between a label's quotes
+  it's part of the label, and between the `<` and the `|` of a sign it leaves them as text, which is
+  how a cursor inside a literal `<|` is written. Nor can a range cross one that has its label and
+  number, or that's closed by `<|/>`: the marks are read as nested, or refused.
 - **What are "the same spans"?** A file's spans are kept sorted, with any duplicates. So the order
   in which a program reports them doesn't matter, but how often it reports one does.
 

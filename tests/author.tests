@@ -36,14 +36,23 @@ pub data Meant { name: Text, text: Text, spans: List<Span> }
 // `offset` is one in that file's clean text.
 pub data Gap { at: Int, file: Int, offset: Int }
 
+// A place where another caret line could go, just before the ending of a line in the source.
+// `cells` are those of the content line that it would point at.
+pub data Slot { at: Int, file: Int, cells: List<(Int, Int)> }
+
 // A range whose number is 0 is typed without one.
-type Opened { label: Label, number: Int, start: Int }
+type Opened { label: Label, number: Int, start: Int, at: Int }
 
 pub type Author {
   pub readonly notation: Notation,
   pub readonly source: Text = "",
   pub readonly files: List<Meant> = [],
   pub readonly gaps: List<Gap> = [],
+  pub readonly slots: List<Slot> = [],
+  // Where each caret line begins and ends in the source, or where its label's quotes begin.
+  pub readonly caret_lines: List<(Int, Int)> = [],
+  // Where the two marks are in the source, for each range that's closed by `<|/>`.
+  pub readonly closed_as_latest: List<(Int, Int)> = [],
   rng: random.Rng,
   // The rest is about the file that's being typed.
   text: Text = "",
@@ -84,6 +93,7 @@ fn Author.type_file(edit self, name: Str, length: Length, is_last_file: Bool) {
     @note_gap()
 
     ending = if @flip() { "\r\n" } else { "\n" }
+    @note_slot()
     for _ in 0..@rng.below(4) { @point(ending) }
     if line < line_count or @flip() {
       @source.add(ending)
@@ -98,6 +108,10 @@ fn Author.type_file(edit self, name: Str, length: Length, is_last_file: Bool) {
 
 fn Author.note_gap(edit self) {
   @gaps.push(Gap { at: @source.size, file: @files.size, offset: @text.size })
+}
+
+fn Author.note_slot(edit self) {
+  @slots.push(Slot { at: @source.size, file: @files.size, cells: @cells })
 }
 
 fn Author.take_step(edit self, step: Step) {
@@ -130,7 +144,8 @@ fn Author.take_step(edit self, step: Step) {
       @spans.push(Span { start: here, end: here, label: label.text })
     }
     :open => {
-      range = Opened { label, number: if @flip() { 0 } else { @rng.below(3) }, start: here }
+      number = if @flip() { 0 } else { @rng.below(3) }
+      range = Opened { label, number, start: here, at: @source.size }
       @source.add("<|{range.tag()}>")
       @opened.push(range)
     }
@@ -140,6 +155,7 @@ fn Author.take_step(edit self, step: Step) {
       @close(@opened.find_last_where(range => range.has_tag_of(picked)) else panic("it's open"))
     }
     :close_latest => if not @opened.is_empty() {
+      @closed_as_latest.push((@opened[@opened.size - 1].at, @source.size))
       @source.add("<|/>")
       @close(@opened.size - 1)
     }
@@ -184,5 +200,10 @@ fn Author.point(edit self, ending: Str) {
     @spans.push(Span { start: @cells[from].0, end: @cells[column - 1].1, label: label.text })
   }
 
-  if line.has('^') { @source.add("{ending}{line}{label.after_carets}") }
+  if not line.has('^') { return }
+  line.add(label.after_carets)
+  @source.add(ending)
+  @caret_lines.push((@source.size, @source.size + line.find_or_end('"')))
+  @source.add(line)
+  @note_slot()
 }
