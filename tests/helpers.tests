@@ -1,4 +1,5 @@
 import marked { File, Notation, Span }
+import ./author { Meant }
 
 // Returns a fixture's clean text and its spans.
 pub fn parsed(source: Str, notation: Notation = Notation {}) -> (Text, Text) {
@@ -13,3 +14,12 @@ fn describe(span: Span) -> Text {
   place = "{span.start}..{span.end}"
   if span.label.is_empty() { place } else { "{place} {span.label}" }
 }
+
+// Returns a fixture's files in the form that the plain author and reader give them.
+pub fn found(source: Str, notation: Notation) -> List<Meant> {
+  marked.parse(source, notation).files.map(file => {
+    Meant { name: file.name, text: file.text, spans: file.spans }
+  })
+}
+
+pub fn inserted(source: Str, at: Int, mark: Str) -> Text { source[..at] + mark + source[at..] }

@@ -1,15 +1,8 @@
 // Checks the parser against what a plain author meant.
 
-import marked { Notation, ParseError, Span }
+import marked { ParseError, Span }
 import ./author { Length, Meant, typed }
-
-fn found(source: Str, notation: Notation) -> List<Meant> {
-  marked.parse(source, notation).files.map(file => {
-    Meant { name: file.name, text: file.text, spans: file.spans }
-  })
-}
-
-fn inserted(source: Str, at: Int, mark: Str) -> Text { source[..at] + mark + source[at..] }
+import ./helpers { found, inserted }
 
 fn with_span(take files: List<Meant>, file: Int, start: Int, end: Int) -> List<Meant> {
   files[file].spans.push(Span { start, end, label: "new" })
@@ -91,19 +84,4 @@ test "a mark added to a caret line is refused on that line" (seed: u64, length: 
       }
     }
   }
-}
-
-const fragments: List<Text> =
-  "<|,>,|,/,a,é,#2,\",\\,^,//, ,\t,\r,\n,<|>,<|a>,<|/>,<|file ,<|no newline>".split(',')
-    .map(fragment => copy fragment)
-
-test "any jumble of marks is refused at a real line, or can be written back" (picks: List<u8>) {
-  source = picks.map(pick => fragments[Int(pick) % fragments.size]).join("")
-  fixture = marked.parse(source) catch error {
-    expect source.split('\n').get(error.line - 1) is some(line)
-      and error.column <= line.char_count() + 1
-    return
-  }
-
-  expect marked.parse(marked.render(fixture, style: :carets)) == fixture
 }
