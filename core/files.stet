@@ -64,11 +64,18 @@ pub fn File.text_of(self, span: Span) -> Str {
 
 // Returns none if the offset is outside the text or splits a character.
 pub fn File.position_at(self, offset: Int, unit: Unit = :chars) -> Position? {
+  claim (result is not none) == @text.is_boundary(offset)
+  claim if result is some(position) { position.is_at(@text, offset, unit) }
+
   positions.position_at(@text, offset, unit)
 }
 
 // Returns none if the position is past the end of its line or of the text, or splits a character.
 pub fn File.offset_at(self, position: Position, unit: Unit = :chars) -> Int? {
+  claim every offset: Int {
+    (result == some(offset)) == position.is_at(@text, offset, unit)
+  }
+
   positions.offset_at(@text, position, unit)
 }
 
@@ -94,6 +101,12 @@ LookupError is Shown {
 
 // Returns all the spans that have this label, in order.
 pub fn File.spans_labeled(self, label: Str) -> List<Span> {
+  claim every span: Span {
+    result.count_of(span) == if span.label == label { @spans.count_of(span) } else { 0 }
+  }
+
+  claim result.is_sorted()
+
   @spans.filter(span => span.label == label)
 }
 
@@ -109,9 +122,14 @@ pub fn File.span(self, label: Str) -> Span fails LookupError {
   }
 }
 
+pub spec fn File.cursor_count(self, label: Str) -> Int {
+  @spans.count(span => span.start == span.end and span.label == label)
+}
+
 // Returns the offset of the only empty span that has this label.
 pub fn File.cursor(self, label: Str = "") -> Int fails LookupError {
-  claim succeeds == (@spans.count(span => span.start == span.end and span.label == label) == 1)
+  claim succeeds == (@cursor_count(label) == 1)
+  claim if @cursor_count(label) > 1 { fails :several_cursors(_) }
   claim if succeeds { @spans.has(Span { start: result, end: result, label }) }
 
   match @spans.filter(span => span.is_cursor(label)) {

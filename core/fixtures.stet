@@ -1,6 +1,6 @@
 // Several named files that make up one test.
 
-import ./files { File, LookupError }
+import ./files { File, LookupError, Span }
 
 // The files are in the order that they were written.
 pub type Fixture { pub readonly files: List<File> }
@@ -54,9 +54,24 @@ pub fn Fixture.file(self, name: Str) -> read File fails LookupError {
 
 // Returns the file and the offset of the only cursor in any file that has this label.
 pub fn Fixture.cursor(self, label: Str = "") -> (File, Int) fails LookupError {
+  spec total = @files.sum(file => file.cursor_count(label))
+
+  claim succeeds == (total == 1)
+  claim if total == 0 { fails :no_cursor(_) }
+  claim if total > 1 { fails :several_cursors(_) }
+  claim if succeeds {
+    @files.has(result.0) and result.0.spans.has(Span { start: result.1, end: result.1, label })
+  }
+
+  proof each_file_adds_a_cursor(@files, label)
   match @files.filter(file => file.spans.any(span => span.is_cursor(label))) {
     [only] => (only, only.cursor(label))
     [] => fail :no_cursor(label)
     else => fail :several_cursors(label)
   }
+}
+
+proof fn each_file_adds_a_cursor(files: [File], label: Str) {
+  claim files.count(file => file.spans.any(span => span.is_cursor(label)))
+    <= files.sum(file => file.cursor_count(label))
 }
