@@ -1,13 +1,16 @@
 // One file, while the parser is working through its lines.
 
+part proofs/draft
+
 import scan
 import ../core/files { File, Span }
 import ./carets { CaretLine }
 import ./columns { Columns, TabWidth }
 import ./errors { Mistake }
 import ./headers
+import ./items { Item }
 import ./lines { Line }
-import ./marks { Mark }
+import ./marks { Mark, TagMeaning }
 import ./open_ranges { OpenRange, OpenRanges }
 
 // A mark's position is the size that `text` had when the mark was read. Text is only ever added at
@@ -28,6 +31,24 @@ pub type Draft {
 pub fn Draft.new() -> Draft { Draft {} }
 
 pub fn Draft.add_content(edit self, line: Line) fails Mistake {
+  spec written = items.read(line.body)
+  spec meant = (old self).at_next_line().after_all(written)
+
+  // It's refused just if it has a mistake, or closes a range that isn't open. Otherwise each mark
+  // is recorded where the clean text has got to.
+  claim succeeds == (meant is not none)
+  claim if succeeds { meant == some(@progress()) }
+
+  // No mistake passes for text, and no mark adds to the text or takes from it.
+  claim if succeeds {
+    not written.has(:mistake) and @text == old @text + old @held_ending + items.text_of(written)
+  }
+
+  // The next caret line points at this line.
+  claim @line_start == some(old @text.size + old @held_ending.size)
+  claim @held_ending == line.ending and @line_columns is none
+
+  proof only_bytes_are_text(@at_next_line(), written)
   @text.add(@held_ending)
   @line_start = @text.size
   @held_ending = line.ending
@@ -35,16 +56,33 @@ pub fn Draft.add_content(edit self, line: Line) fails Mistake {
 
   var scanner = scan.new(line.body)
   loop {
+    invariant meant == @progress().after_all(items.read(scanner.rest))
+
+    spec (before, unread) = (@progress(), scanner.rest.bytes)
     @text.add(scanner.eat_until_text(marks.sign))
+    spec skipped = unread.size - scanner.rest.size
+    proof items.text_before_sign_is_plain(unread, skipped)
+    proof bytes_are_added(before, unread[..skipped], items.read(scanner.rest))
+    prove meant == @progress().after_all(items.read(scanner.rest))
+    proof items.whole_line_marks_are_mistakes(scanner.rest)
+
+    spec (here, next) = (@progress(), items.read(scanner.rest))
     at = line.start + scanner.offset()
     if headers.starts_with_mark(scanner.rest) { fail Mistake { problem: :not_alone_on_line, at } }
     if not scanner.eat(marks.sign) { return }
 
     if marks.read_escape(edit scanner) is some(literal) {
+      prove next == items.plain(literal) + items.read(scanner.rest)
+      proof bytes_are_added(here, literal, items.read(scanner.rest))
       @text.add(literal)
+      prove @progress() == Progress { ..here, text: here.text + literal.bytes }
+      prove meant == @progress().after_all(items.read(scanner.rest))
     } else {
       mark = marks.read(edit scanner) catch problem { fail Mistake { problem, at } }
+      prove next == [Item.mark(mark.meaning())] + items.read(scanner.rest)
+      proof one_item(here, :mark(mark.meaning()), items.read(scanner.rest))
       @add_mark(mark, at)
+      prove meant == @progress().after_all(items.read(scanner.rest))
     }
   }
 }
@@ -58,6 +96,11 @@ fn Draft.add_mark(edit self, mark: Mark, at: Size) fails Mistake {
   claim if succeeds and mark is not :open(_) {
     @spans.size == old @spans.size + 1 and @spans[@spans.size - 1].end == @text.size
   }
+
+  spec meant = (old self).progress().after(:mark(mark.meaning()))
+
+  claim succeeds == (meant is not none)
+  claim if succeeds { meant == some(@progress()) }
 
   here = @text.size
   match mark {
@@ -116,4 +159,56 @@ pub fn Draft.finish(self, name: Str) -> File fails Mistake {
   File.new(@text + @held_ending, @spans, name) catch _ {
     panic("a mark was placed outside its text")
   }
+}
+
+// ## What the claims mean
+
+// What a draft has found so far. Open ranges are listed oldest first.
+pub spec data Progress { text: [u8], spans: [SpanMeaning], open: [OpenMeaning] }
+pub spec data SpanMeaning { start: Int, end: Int, label: [u8] }
+pub spec data OpenMeaning { tag: TagMeaning, start: Int }
+
+pub spec fn Draft.progress(self) -> Progress {
+  Progress {
+    text: @text.bytes,
+    spans: @spans.map(span => SpanMeaning {
+      start: span.start,
+      end: span.end,
+      label: span.label.bytes,
+    }),
+    open: @ranges.all().map(range => OpenMeaning { tag: range.tag.meaning(), start: range.start }),
+  }
+}
+
+pub spec fn Draft.at_next_line(self) -> Progress {
+  Progress { ..@progress(), text: @text.bytes + @held_ending.bytes }
+}
+
+// Returns none if the item has to be refused.
+pub spec fn Progress.after(self, item: Item) -> Progress? {
+  here = @text.size
+  match item {
+    :byte(c) => Progress { ..self, text: @text + [c] }
+    :mark(:cursor(label)) => Progress {
+      ..self,
+      spans: @spans + [SpanMeaning { start: here, end: here, label }],
+    }
+    :mark(:open(tag)) => Progress { ..self, open: @open + [OpenMeaning { tag, start: here }] }
+    :mark(:close(tag)) => @after_closing(try @open.find_last_where(range => range.tag == tag))
+    :mark(:close_latest) => @after_closing(@open.size - 1)
+    :mistake => none
+  }
+}
+
+spec fn Progress.after_closing(self, index: Int) -> Progress? {
+  range = try @open.get(index)
+  span = SpanMeaning { start: range.start, end: @text.size, label: range.tag.label }
+  Progress { text: @text, spans: @spans + [span], open: @open.without(index) }
+}
+
+pub spec fn Progress.after_all(self, written: [Item]) -> Progress? {
+  decreases written.size
+
+  first = written.first() else return self
+  (try @after(first)).after_all(written[1..])
 }

@@ -1,0 +1,36 @@
+// Why a draft records what a content line means.
+
+part of draft
+
+proof fn one_item(start: Progress, item: Item, rest: [Item]) {
+  claim start.after_all([item] + rest)
+    == if start.after(item) is some(next) { next.after_all(rest) } else { none }
+
+  prove ([item] + rest)[1..] == rest
+}
+
+proof fn bytes_are_added(start: Progress, text: [u8], rest: [Item]) {
+  decreases text.size
+  claim start.after_all(items.plain(text) + rest)
+    == Progress { ..start, text: start.text + text }.after_all(rest)
+
+  if text.size > 0 {
+    prove items.plain(text) + rest == [Item.byte(text[0])] + (items.plain(text[1..]) + rest)
+    one_item(start, :byte(text[0]), items.plain(text[1..]) + rest)
+    bytes_are_added(Progress { ..start, text: start.text + [text[0]] }, text[1..], rest)
+    prove start.text + [text[0]] + text[1..] == start.text + text
+  }
+}
+
+proof fn only_bytes_are_text(start: Progress, written: [Item]) {
+  decreases written.size
+  claim if start.after_all(written) is some(end) {
+    not written.has(:mistake) and end.text == start.text + items.text_of(written)
+  }
+
+  if written.first() is some(first) and start.after(first) is some(next) {
+    only_bytes_are_text(next, written[1..])
+    prove written == [first] + written[1..]
+    prove items.text_of(written) == items.text_of([first]) + items.text_of(written[1..])
+  }
+}
