@@ -24,3 +24,18 @@ pub spec fn plain(text: [u8]) -> [Item] { text.map(c => Item.byte(c)) }
 pub spec fn text_of(items: [Item]) -> [u8] {
   items.flat_map(item => if item is :byte(c) { [c] } else { [] })
 }
+
+spec data Rest { bytes: [u8] }
+
+// Whether these bytes mean these items, whatever comes next, unless that completes a sign.
+pub spec fn reads_as(written: [u8], items: [Item]) -> Bool {
+  every rest: Rest {
+    if not makes_sign(written, rest.bytes) {
+      read(written + rest.bytes) == items + read(rest.bytes)
+    }
+  }
+}
+
+pub spec fn makes_sign(left: [u8], right: [u8]) -> Bool {
+  left.ends_with("<") and right.starts_with("|")
+}

@@ -4,6 +4,7 @@ part proofs/marks
 
 import scan { Scanner }
 import ./errors { Problem }
+import ./items
 import ./names
 
 // Every mark and every escape begins with this.
@@ -58,7 +59,12 @@ pub fn text_before_escape(body: Str) -> Text {
 }
 
 // Writes text so that no part of it is taken for a mark.
-pub fn escape(text: Str) -> Text { text.replace(sign, "{sign}|") }
+pub fn escape(text: Str) -> Text {
+  claim items.reads_as(result, items.plain(text))
+
+  proof items.escaped_text_reads_back(text)
+  text.replace(sign, "{sign}|")
+}
 
 pub fn spell(mark: Mark) -> Text {
   claim is_spelling(result, mark.meaning()) and not result.has('\n')

@@ -1,10 +1,22 @@
 // Chooses the inline marks for a file's spans, and the order to write them in.
 
 import ../core/files { Span }
+import ./items { Item }
 import ./marks { Mark, Tag }
 
 // `offset` is in the clean text.
 pub data PlacedMark { offset: Int, mark: Mark }
+
+// A text that begins at the offset `start`, with each of the marks in its place.
+pub spec fn with_marks(text: [u8], start: Int, placed: [PlacedMark]) -> [Item] {
+  decreases placed.size
+
+  last = placed.last() else return items.plain(text)
+  at = (last.offset - start).clamp(0, text.size)
+  with_marks(text[..at], start, placed[..placed.size - 1])
+    + [Item.mark(last.mark.meaning())]
+    + items.plain(text[at..])
+}
 
 // At one offset, ranges close first and open last, so that neighbors don't seem to overlap.
 type Event = closes | stands | opens

@@ -4,6 +4,7 @@ import ../core/files { File, Span }
 import ../core/fixtures { Fixture }
 import ./carets { Notation }
 import ./headers
+import ./items { Item }
 import ./lines { Line }
 import ./marks
 import ./placing { PlacedMark }
@@ -77,24 +78,87 @@ fn on_line<T>(items: [T], line: Line, offset_of: fn(T) -> Int) -> [T] {
 }
 
 // Returns a line with its marks and its ending, since a mark may stand between a CR and its LF.
-fn render_content(line: Line, placed: [PlacedMark], notation: Notation) -> Text {
+pub fn render_content(line: Line, placed: [PlacedMark], notation: Notation) -> Text {
+  claim items.read(result)
+    == placing.with_marks(line.body.bytes + line.ending.bytes, line.start, placed)
+
   text = line.body + line.ending
   caret = carets.find_caret_to_escape(line.body, notation)
   var out = "", written = 0
-  for PlacedMark { offset, mark } in placed {
+  proof items.escapes_read_back()
+  for index, PlacedMark { offset, mark } in placed {
+    spec done = placing.with_marks(text.bytes[..written], line.start, placed[..index])
+
+    invariant 0 <= written <= text.size and items.reads_as(out, done) and not out.ends_with("<")
+    invariant if index > 0 {
+      written == placed[index - 1].offset - line.start
+    } else {
+      written == 0
+    }
+
+    spec (before, at) = (out.bytes, offset - line.start)
     out.add(escape_between(text, written, offset - line.start, caret))
+    spec with_text = out.bytes
+    spec so_far = done + items.plain(text.bytes[written..at])
+    prove with_text == before + with_text[before.size..]
+    proof items.pieces_join(
+      before,
+      done,
+      with_text[before.size..],
+      items.plain(text.bytes[written..at]),
+    )
     out.add(marks.spell(mark))
+    prove out.bytes == with_text + out.bytes[with_text.size..]
+    proof items.mark_reads_back(out.bytes[with_text.size..], mark.meaning())
+    proof items.pieces_join(with_text, so_far, out.bytes[with_text.size..], [
+      Item.mark(mark.meaning()),
+    ])
+    proof more_text(text, line.start, placed[..index], written, at)
+    prove placed[..index + 1][..index] == placed[..index]
+      and text.bytes[..at][..at] == text.bytes[..at]
+    prove placing.with_marks(text.bytes[..at], line.start, placed[..index + 1])
+      == so_far + [Item.mark(mark.meaning())]
     written = offset - line.start
   }
 
-  out + escape_between(text, written, text.size, caret)
+  last = escape_between(text, written, text.size, caret)
+  prove placed[..placed.size] == placed and text.bytes[..text.size] == text.bytes
+  proof more_text(text, line.start, placed, written, text.size)
+  proof items.reads_before(last, items.plain(text.bytes[written..]), [])
+  proof items.reads_before(out, placing.with_marks(text.bytes[..written], line.start, placed), last)
+  out + last
 }
 
 // Writes a part of a line. If that includes the offset `caret`, the caret there is escaped too.
 fn escape_between(text: Str, from: Int, to: Int, caret: Size?) -> Text {
+  proved require if caret is some(at) { text.get(at) == some('^') }
+  claim 0 <= from <= to <= text.size and items.reads_as(result, items.plain(text.bytes[from..to]))
+
   if caret is some(at) and from <= at < to {
-    "{marks.escape(text[from..at])}{marks.sign}^{marks.escape(text[at + 1..to])}"
+    (before, after) = (marks.escape(text[from..at]), marks.escape(text[at + 1..to]))
+    spec (left, right) = (text.bytes[from..at], text.bytes[at + 1..to])
+    proof items.escapes_read_back()
+    proof items.pieces_join(before, items.plain(left), "<|^", items.plain("^"))
+    proof items.pieces_join(
+      before.bytes + "<|^".bytes,
+      items.plain(left) + items.plain("^"),
+      after,
+      items.plain(right),
+    )
+    prove text.bytes[from..to] == left + "^".bytes + right
+    prove items.plain(text.bytes[from..to])
+      == items.plain(left) + items.plain("^") + items.plain(right)
+    "{before}{marks.sign}^{after}"
   } else {
     marks.escape(text[from..to])
   }
+}
+
+proof fn more_text(text: [u8], start: Int, placed: [PlacedMark], from: Int, to: Int) {
+  require 0 <= from <= to <= text.size
+  require from == if placed.last() is some(last) { last.offset - start } else { 0 }
+  claim placing.with_marks(text[..to], start, placed)
+    == placing.with_marks(text[..from], start, placed) + items.plain(text[from..to])
+
+  prove text[..to][..from] == text[..from][..from] and text[..to][from..] == text[from..to]
 }
