@@ -1,7 +1,5 @@
 // One file, while the parser is working through its lines.
 
-part proofs/draft
-
 import scan
 import ../core/files { File, Span }
 import ./carets { CaretLine }
@@ -10,8 +8,9 @@ import ./errors { Mistake }
 import ./headers
 import ./items { Item }
 import ./lines { Line }
-import ./marks { Mark, TagMeaning }
+import ./marks { Mark }
 import ./open_ranges { OpenRange, OpenRanges }
+import ./progress { OpenMeaning, Progress, Recorded }
 
 // A mark's position is the size that `text` had when the mark was read. Text is only ever added at
 // the end, so no position has to be adjusted later.
@@ -48,7 +47,7 @@ pub fn Draft.add_content(edit self, line: Line) fails Mistake {
   claim @line_start == some(old @text.size + old @held_ending.size)
   claim @held_ending == line.ending and @line_columns is none
 
-  proof only_bytes_are_text(@at_next_line(), written)
+  proof progress.only_bytes_are_text(@at_next_line(), written)
   @text.add(@held_ending)
   @line_start = @text.size
   @held_ending = line.ending
@@ -62,7 +61,7 @@ pub fn Draft.add_content(edit self, line: Line) fails Mistake {
     @text.add(scanner.eat_until_text(marks.sign))
     spec skipped = unread.size - scanner.rest.size
     proof items.text_before_sign_is_plain(unread, skipped)
-    proof bytes_are_added(before, unread[..skipped], items.read(scanner.rest))
+    proof progress.bytes_are_added(before, unread[..skipped], items.read(scanner.rest))
     prove meant == @progress().after_all(items.read(scanner.rest))
     proof items.whole_line_marks_are_mistakes(scanner.rest)
 
@@ -73,14 +72,14 @@ pub fn Draft.add_content(edit self, line: Line) fails Mistake {
 
     if marks.read_escape(edit scanner) is some(literal) {
       prove next == items.plain(literal) + items.read(scanner.rest)
-      proof bytes_are_added(here, literal, items.read(scanner.rest))
+      proof progress.bytes_are_added(here, literal, items.read(scanner.rest))
       @text.add(literal)
       prove @progress() == Progress { ..here, text: here.text + literal.bytes }
       prove meant == @progress().after_all(items.read(scanner.rest))
     } else {
       mark = marks.read(edit scanner) catch problem { fail Mistake { problem, at } }
       prove next == [Item.mark(mark.meaning())] + items.read(scanner.rest)
-      proof one_item(here, :mark(mark.meaning()), items.read(scanner.rest))
+      proof progress.one_item(here, :mark(mark.meaning()), items.read(scanner.rest))
       @add_mark(mark, at)
       prove meant == @progress().after_all(items.read(scanner.rest))
     }
@@ -163,52 +162,17 @@ pub fn Draft.finish(self, name: Str) -> File fails Mistake {
 
 // ## What the claims mean
 
-// What a draft has found so far. Open ranges are listed oldest first.
-pub spec data Progress { text: [u8], spans: [SpanMeaning], open: [OpenMeaning] }
-pub spec data SpanMeaning { start: Int, end: Int, label: [u8] }
-pub spec data OpenMeaning { tag: TagMeaning, start: Int }
-
 pub spec fn Draft.progress(self) -> Progress {
   Progress {
     text: @text.bytes,
-    spans: @spans.map(span => SpanMeaning {
-      start: span.start,
-      end: span.end,
-      label: span.label.bytes,
-    }),
-    open: @ranges.all().map(range => OpenMeaning { tag: range.tag.meaning(), start: range.start }),
+    recorded: Recorded {
+      spans: @spans.map(span => progress.meaning_of(span)),
+      open: @ranges.all()
+        .map(range => OpenMeaning { tag: range.tag.meaning(), start: range.start }),
+    },
   }
 }
 
 pub spec fn Draft.at_next_line(self) -> Progress {
   Progress { ..@progress(), text: @text.bytes + @held_ending.bytes }
-}
-
-// Returns none if the item has to be refused.
-pub spec fn Progress.after(self, item: Item) -> Progress? {
-  here = @text.size
-  match item {
-    :byte(c) => Progress { ..self, text: @text + [c] }
-    :mark(:cursor(label)) => Progress {
-      ..self,
-      spans: @spans + [SpanMeaning { start: here, end: here, label }],
-    }
-    :mark(:open(tag)) => Progress { ..self, open: @open + [OpenMeaning { tag, start: here }] }
-    :mark(:close(tag)) => @after_closing(try @open.find_last_where(range => range.tag == tag))
-    :mark(:close_latest) => @after_closing(@open.size - 1)
-    :mistake => none
-  }
-}
-
-spec fn Progress.after_closing(self, index: Int) -> Progress? {
-  range = try @open.get(index)
-  span = SpanMeaning { start: range.start, end: @text.size, label: range.tag.label }
-  Progress { text: @text, spans: @spans + [span], open: @open.without(index) }
-}
-
-pub spec fn Progress.after_all(self, written: [Item]) -> Progress? {
-  decreases written.size
-
-  first = written.first() else return self
-  (try @after(first)).after_all(written[1..])
 }

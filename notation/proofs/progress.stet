@@ -1,15 +1,15 @@
-// Why a draft records what a content line means.
+// Facts about a series of bytes and marks.
 
-part of draft
+part of progress
 
-proof fn one_item(start: Progress, item: Item, rest: [Item]) {
+pub proof fn one_item(start: Progress, item: Item, rest: [Item]) {
   claim start.after_all([item] + rest)
     == if start.after(item) is some(next) { next.after_all(rest) } else { none }
 
   prove ([item] + rest)[1..] == rest
 }
 
-proof fn bytes_are_added(start: Progress, text: [u8], rest: [Item]) {
+pub proof fn bytes_are_added(start: Progress, text: [u8], rest: [Item]) {
   decreases text.size
   claim start.after_all(items.plain(text) + rest)
     == Progress { ..start, text: start.text + text }.after_all(rest)
@@ -22,7 +22,7 @@ proof fn bytes_are_added(start: Progress, text: [u8], rest: [Item]) {
   }
 }
 
-proof fn only_bytes_are_text(start: Progress, written: [Item]) {
+pub proof fn only_bytes_are_text(start: Progress, written: [Item]) {
   decreases written.size
   claim if start.after_all(written) is some(end) {
     not written.has(:mistake) and end.text == start.text + items.text_of(written)
