@@ -1,8 +1,11 @@
 // Chooses the inline marks for a file's spans, and the order to write them in.
 
+part proofs/placing
+
 import ../core/files { Span }
 import ./items { Item }
 import ./marks { Mark, Tag }
+import ./progress { OpenMeaning, Progress, Recorded, meaning_of }
 
 // `offset` is in the clean text.
 pub data PlacedMark { offset: Int, mark: Mark }
@@ -18,16 +21,38 @@ pub spec fn with_marks(text: [u8], start: Int, placed: [PlacedMark]) -> [Item] {
     + items.plain(text[at..])
 }
 
+// What a reader records for these marks, or none if one of them closes a range that isn't open.
+pub spec fn recorded(placed: [PlacedMark]) -> Recorded? {
+  last = placed.last() else return Recorded { spans: [], open: [] }
+  (try recorded(placed[..placed.size - 1])).after(last.mark.meaning(), last.offset)
+}
+
 // At one offset, ranges close first and open last, so that neighbors don't seem to overlap.
 type Event = closes | stands | opens
 
 // Returns the marks in the order that they're written.
 pub fn place(spans: [Span]) -> List<PlacedMark> {
+  proved require every span in spans { span.start <= span.end }
+
+  // However the spans overlap, a reader finds exactly those, and has no range left open.
+  claim recorded(result) is some(found)
+    and found.open.size == 0
+    and is_permutation(found.spans, spans.map(meaning_of))
+
+  // The marks are in the text's order, and each is at an end of a span.
+  claim every i in 1..result.size { result[i - 1].offset <= result[i].offset }
+  claim every placed in result {
+    spans.any(span => placed.offset == span.start or placed.offset == span.end)
+  }
+
   outer_first = spans.sorted_by(span => (span.start, -span.end))
   tags = choose_tags(outer_first)
 
   var events = List<(Int, Event, Int)>()
   for index, span in outer_first {
+    invariant are_events_of(events, outer_first, index)
+    invariant finished(outer_first, events) == outer_first[..index].map(meaning_of)
+
     if span.is_empty() {
       events.push((span.start, :stands, index))
     } else {
@@ -36,13 +61,27 @@ pub fn place(spans: [Span]) -> List<PlacedMark> {
     }
   }
 
+  spec unsorted = events
   events.sort_by(((offset, event, index)) => {
     (offset, Int(event), if event is :closes { -index } else { index })
   })
 
+  proof sorting_keeps_events(outer_first, unsorted, events)
+  prove every l in 0..events.size {
+    every k in 0..l { precedes(events[k], events[l]) }
+  }
+
+  prove is_schedule(outer_first, tags, events)
+
   // A closing mark names its range, unless no other range's mark has come since that one opened.
   var placed = List<PlacedMark>(), just_opened: Int? = none
-  for (offset, event, index) in events {
+  spec var open: [Int] = []
+  for step, (offset, event, index) in events {
+    invariant placed.size == step and every k in 0..step { placed[k].offset == events[k].0 }
+    invariant are_open(open, events, step, outer_first.size)
+    invariant recorded(placed) == some(expected(outer_first, tags, events[..step], open))
+    invariant if just_opened is some(latest) { open.last() == some(latest) }
+
     mark: Mark = match event {
       :stands => :cursor(tags[index].label)
       :opens => :open(tags[index])
@@ -51,9 +90,16 @@ pub fn place(spans: [Span]) -> List<PlacedMark> {
     }
 
     if event is :opens { just_opened = index } else if event is :closes { just_opened = none }
+    proof one_event(outer_first, tags, events, step, open, mark)
+    spec open = open_after(open, event, index)
+    spec before = placed
     placed.push(PlacedMark { offset, mark })
+    prove placed[..placed.size - 1] == before
   }
 
+  proof nothing_stays_open(outer_first, tags, events, open)
+  prove events[..events.size] == events and outer_first[..outer_first.size] == outer_first
+  prove is_permutation(outer_first.map(meaning_of), spans.map(meaning_of))
   placed
 }
 
@@ -64,19 +110,46 @@ type LabelUse { open_ends: List<Int> = [], last_number: u64 = 1 }
 // A closing mark ends the latest open range with its tag, so ranges that share a tag have to nest.
 // One that would cross another gets a number of its own.
 fn choose_tags(outer_first: [Span]) -> List<Tag> {
-  var by_label = Map<Text, LabelUse>(), tags = List<Tag>()
-  for span in outer_first {
-    edit used = by_label.get_or_insert(span.label, LabelUse {})
-    while used.open_ends.last() is some(end) and end <= span.start { _ = used.open_ends.pop() }
+  proved require is_in_order(outer_first)
+  claim are_tags_for(result, outer_first)
 
-    if used.open_ends.last() is some(end) and end < span.end {
-      used.last_number += 1
-      tags.push(Tag { label: span.label, number: used.last_number })
-    } else {
-      used.open_ends.push(span.end)
-      tags.push(Tag { label: span.label })
+  var by_label = Map<Text, LabelUse>(), tags = List<Tag>()
+  for index, span in outer_first {
+    invariant tags.size == index and are_tags_for(tags, outer_first[..index])
+    invariant every _, used in by_label { used.is_nested() }
+    invariant every i in 0..index {
+      is_covered(by_label, outer_first[i], tags[i], outer_first[index - 1].start)
     }
+
+    tags.push(by_label.get_or_insert(span.label, LabelUse {}).choose_tag(span))
   }
 
   tags
+}
+
+fn LabelUse.choose_tag(edit self, span: Span) -> Tag {
+  proved require @is_nested()
+  claim @is_nested() and result.label == span.label and @covers(span, result, span.start)
+  claim @last_number >= old @last_number
+  claim every end in old @open_ends { end <= span.start or @open_ends.has(end) }
+  claim if result.number is some(number) {
+    number > old @last_number
+  } else {
+    every end in old @open_ends { end <= span.start or span.end <= end }
+  }
+
+  while @open_ends.last() is some(end) and end <= span.start {
+    invariant @open_ends.is_prefix_of(old @open_ends)
+    invariant every i in @open_ends.size..old @open_ends.size { (old @open_ends)[i] <= span.start }
+
+    _ = @open_ends.pop()
+  }
+
+  if @open_ends.last() is some(end) and end < span.end {
+    @last_number += 1
+    Tag { label: span.label, number: @last_number }
+  } else {
+    @open_ends.push(span.end)
+    Tag { label: span.label }
+  }
 }

@@ -1,0 +1,224 @@
+// Why a reader finds exactly the spans whose marks were placed.
+
+part of placing
+
+spec fn is_in_order(spans: [Span]) -> Bool {
+  every j in 0..spans.size {
+    every i in 0..j { spans[i].start <= spans[j].start }
+  }
+}
+
+// Each tag has its span's label, and two spans that cross have different tags.
+spec fn are_tags_for(tags: [Tag], spans: [Span]) -> Bool {
+  tags.size == spans.size and every j in 0..spans.size {
+    tags[j].label == spans[j].label and every i in 0..j {
+      if spans[j].start < spans[i].end < spans[j].end { tags[i] != tags[j] }
+    }
+  }
+}
+
+spec fn LabelUse.is_nested(self) -> Bool {
+  every j in 0..@open_ends.size {
+    every i in 0..j { @open_ends[i] >= @open_ends[j] }
+  }
+}
+
+// Whether what's known of a label accounts for an earlier span, once the text has reached `here`.
+spec fn LabelUse.covers(self, span: Span, tag: Tag, here: Int) -> Bool {
+  if tag.number is some(number) {
+    number <= @last_number
+  } else {
+    span.end <= here or @open_ends.has(span.end)
+  }
+}
+
+spec fn is_covered(by_label: Map<Text, LabelUse>, span: Span, tag: Tag, here: Int) -> Bool {
+  by_label.get(span.label) is some(use) and use.covers(span, tag, here)
+}
+
+// An offset, what happens there, and the index of the span that it happens to.
+type Entry = (Int, Event, Int)
+
+spec fn has_event(events: [Entry], end: Int, event: Event, index: Int) -> Bool {
+  any k in 0..min(end, events.size) { events[k].1 == event and events[k].2 == index }
+}
+
+// Whether these are the events of the first `count` spans, each just once.
+spec fn are_events_of(events: [Entry], spans: [Span], count: Int) -> Bool {
+  0 <= count <= spans.size
+    and (every entry in events { 0 <= entry.2 < count and is_event_of(entry, spans[entry.2]) })
+    and (every l in 0..events.size {
+      every k in 0..l { events[k] != events[l] }
+    })
+    and every i in 0..count {
+      if spans[i].start != spans[i].end {
+        has_event(events, events.size, :opens, i) and has_event(events, events.size, :closes, i)
+      }
+    }
+}
+
+spec fn is_event_of(entry: Entry, span: Span) -> Bool {
+  match entry.1 {
+    :stands => span.start == span.end and entry.0 == span.start
+    :opens => span.start < span.end and entry.0 == span.start
+    :closes => span.start < span.end and entry.0 == span.end
+  }
+}
+
+spec fn precedes(a: Entry, b: Entry) -> Bool {
+  if a.0 != b.0 { return a.0 < b.0 }
+  if a.1 != b.1 { return Int(a.1) < Int(b.1) }
+  if a.1 is :closes { a.2 > b.2 } else { a.2 < b.2 }
+}
+
+spec fn is_schedule(spans: [Span], tags: [Tag], events: [Entry]) -> Bool {
+  is_in_order(spans)
+    and are_tags_for(tags, spans)
+    and are_events_of(events, spans, spans.size)
+    and every l in 0..events.size {
+      every k in 0..l { precedes(events[k], events[l]) }
+    }
+}
+
+// The spans that these events complete, in that order.
+spec fn finished(spans: [Span], events: [Entry]) -> [progress.SpanMeaning] {
+  events.filter(entry => entry.1 is not :opens).map(entry => span_at(spans, entry.2))
+}
+
+spec fn span_at(spans: [Span], index: Int) -> progress.SpanMeaning {
+  if spans.get(index) is some(span) {
+    meaning_of(span)
+  } else {
+    progress.SpanMeaning { start: 0, end: 0, label: [] }
+  }
+}
+
+spec fn range_at(spans: [Span], tags: [Tag], index: Int) -> OpenMeaning {
+  tag = tags.get(index) else Tag { label: "" }
+  OpenMeaning { tag: tag.meaning(), start: span_at(spans, index).start }
+}
+
+spec fn expected(spans: [Span], tags: [Tag], done: [Entry], open: [Int]) -> Recorded {
+  Recorded { spans: finished(spans, done), open: open.map(index => range_at(spans, tags, index)) }
+}
+
+// Whether `open` lists, in order, the spans that are open after the first `step` events.
+spec fn are_open(open: [Int], events: [Entry], step: Int, count: Int) -> Bool {
+  (every q in 0..open.size {
+    0 <= open[q] < count and every p in 0..q { open[p] < open[q] }
+  })
+    and every i in 0..count {
+      open.has(i)
+        == (has_event(events, step, :opens, i) and not has_event(events, step, :closes, i))
+    }
+}
+
+spec fn open_after(open: [Int], event: Event, index: Int) -> [Int] {
+  match event {
+    :stands => open
+    :opens => open + [index]
+    :closes => if open.find_where(i => i == index) is some(at) { open.without(at) } else { open }
+  }
+}
+
+proof fn sorting_keeps_events(spans: [Span], unsorted: [Entry], events: [Entry]) {
+  require are_events_of(unsorted, spans, spans.size), is_permutation(events, unsorted)
+  claim are_events_of(events, spans, spans.size)
+  claim is_permutation(finished(spans, events), finished(spans, unsorted))
+
+  prove every entry in unsorted { events.has(entry) }
+  prove every entry in events { unsorted.has(entry) }
+}
+
+proof fn one_event(
+  spans: [Span],
+  tags: [Tag],
+  events: [Entry],
+  step: Int,
+  open: [Int],
+  mark: Mark,
+) {
+  require is_schedule(spans, tags, events), 0 <= step < events.size
+  require are_open(open, events, step, spans.size)
+
+  spec (offset, event, index) = (events[step].0, events[step].1, events[step].2)
+
+  require match event {
+    :stands => mark is :cursor(label) and label == tags[index].label
+    :opens => mark is :open(tag) and tag == tags[index]
+    :closes => mark is :close(tag) and tag == tags[index]
+      or mark is :close_latest and open.last() == some(index)
+  }
+
+  spec next = open_after(open, event, index)
+  claim are_open(next, events, step + 1, spans.size)
+  claim expected(spans, tags, events[..step], open).after(mark.meaning(), offset)
+    == some(expected(spans, tags, events[..step + 1], next))
+
+  prove events[..step + 1] == events[..step] + [events[step]]
+  prove finished(spans, events[..step + 1])
+    == finished(spans, events[..step])
+      + if event is :opens { [] } else { [meaning_of(spans[index])] }
+  open_ranges_follow(spans, tags, events, step, open)
+  if event is :closes {
+    closes_its_own_range(spans, tags, events, step, open)
+    if open.find_where(i => i == index) is some(at) {
+      ranges = open.map(i => range_at(spans, tags, i))
+      prove ranges.find_last_where(range => range.tag == tags[index].meaning()) == some(at)
+      prove next.map(i => range_at(spans, tags, i)) == ranges.without(at)
+    }
+  }
+}
+
+proof fn open_ranges_follow(spans: [Span], tags: [Tag], events: [Entry], step: Int, open: [Int]) {
+  require is_schedule(spans, tags, events), 0 <= step < events.size
+  require are_open(open, events, step, spans.size)
+
+  spec (event, index) = (events[step].1, events[step].2)
+  claim are_open(open_after(open, event, index), events, step + 1, spans.size)
+
+  prove every i in 0..spans.size {
+    has_event(events, step + 1, :opens, i)
+        == (has_event(events, step, :opens, i) or event is :opens and i == index)
+      and has_event(events, step + 1, :closes, i)
+        == (has_event(events, step, :closes, i) or event is :closes and i == index)
+  }
+
+  if event is :opens {
+    prove not has_event(events, step, :closes, index)
+    prove every i in open { i < index } by { prove has_event(events, step, :opens, i) }
+  }
+}
+
+// No range that opened after this one, and is still open, has its tag.
+proof fn closes_its_own_range(spans: [Span], tags: [Tag], events: [Entry], step: Int, open: [Int]) {
+  require is_schedule(spans, tags, events), 0 <= step < events.size, events[step].1 is :closes
+  require are_open(open, events, step, spans.size)
+
+  spec index = events[step].2
+  claim open.has(index)
+  claim every later in open {
+    if later > index { tags[later].meaning() != tags[index].meaning() }
+  }
+
+  prove has_event(events, events.size, :opens, index)
+  prove has_event(events, step, :opens, index) and not has_event(events, step, :closes, index)
+  prove every later in open {
+    if later > index { tags[later] != tags[index] }
+  } by {
+    prove has_event(events, step, :opens, later) and not has_event(events, step, :closes, later)
+    prove spans[later].start < spans[index].end and spans[later].start < spans[later].end
+    prove has_event(events, events.size, :closes, later)
+    prove spans[index].end < spans[later].end
+  }
+}
+
+proof fn nothing_stays_open(spans: [Span], tags: [Tag], events: [Entry], open: [Int]) {
+  require is_schedule(spans, tags, events), are_open(open, events, events.size, spans.size)
+  claim open.size == 0
+
+  if open.size > 0 {
+    prove open.has(open[0]) and has_event(events, events.size, :opens, open[0])
+    prove spans[open[0]].start != spans[open[0]].end
+  }
+}
