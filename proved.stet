@@ -2,8 +2,15 @@
 // `parse` make. Its claim proves that this works for every input.
 
 import scan
+import ./core/files { File }
+import ./notation/carets { Notation }
+import ./notation/draft { Draft }
+import ./notation/lines { Line }
 import ./notation/marks { Mark }
 import ./notation/names
+import ./notation/placing
+import ./notation/progress
+import ./notation/renderer
 
 // A label or a file name, whatever it holds, before any of the characters that can follow one.
 pub fn name_reads_back(name: Str, rest: Str) -> Bool {
@@ -29,4 +36,23 @@ pub fn mark_reads_back(mark: Mark, rest: Str) -> Bool {
     and marks.read_escape(edit scanner) is none
     and marks.read(edit scanner) == mark
     and scanner.rest == rest
+}
+
+// Any text with any spans, written with inline marks. The whole text is passed as one content line,
+// so this leaves out how `render` and `parse` cut it into lines, and tell the kinds of line apart.
+pub fn inline_marks_read_back(file: File, notation: Notation) -> Bool {
+  claim succeeds and result
+
+  placed = placing.place(file.spans)
+  written =
+    renderer.render_content(Line { start: 0, body: file.text, ending: "" }, placed, notation)
+  proof placing.marks_keep_their_offsets(file.text, placed)
+
+  var reader = Draft.new()
+  reader.add_content(Line { start: 0, body: written, ending: "" })
+  proof progress.same_meanings_are_same_spans(reader.spans, file.spans)
+  found = reader.finish(file.name)
+  prove is_permutation(found.spans, file.spans)
+  prove found.spans == file.spans
+  found == file
 }

@@ -23,7 +23,7 @@ pub type Draft {
   held_ending: Text = "",
   // That line's columns, once a caret line has needed them.
   line_columns: Columns? = none,
-  spans: List<Span> = [],
+  pub readonly spans: List<Span> = [],
   ranges: OpenRanges = OpenRanges.new(),
 }
 
@@ -151,6 +151,13 @@ pub fn Draft.drop_last_ending(edit self, at: Size) fails Mistake {
 }
 
 pub fn Draft.finish(self, name: Str) -> File fails Mistake {
+  claim succeeds == (@ranges.all().size == 0)
+  claim if succeeds {
+    result.name == name
+      and result.text == @text + @held_ending
+      and is_permutation(result.spans, @spans)
+  }
+
   if @ranges.latest() is some(range) {
     fail Mistake { problem: :unclosed_range, at: range.written_at }
   }

@@ -222,3 +222,33 @@ proof fn nothing_stays_open(spans: [Span], tags: [Tag], events: [Entry], open: [
     prove spans[open[0]].start != spans[open[0]].end
   }
 }
+
+// A reader of the marked text finds each mark at the offset where it was placed.
+pub proof fn marks_keep_their_offsets(text: [u8], placed: [PlacedMark]) {
+  require every i in 1..placed.size { placed[i - 1].offset <= placed[i].offset }
+  require every each in placed { 0 <= each.offset }
+  require if placed.last() is some(last) { last.offset <= text.size }
+  decreases placed.size
+
+  spec start = Progress { text: [], recorded: Recorded { spans: [], open: [] } }
+  claim if recorded(placed) is some(found) {
+    start.after_all(with_marks(text, 0, placed)) == some(Progress { text, recorded: found })
+  }
+
+  if placed.last() is some(last) {
+    (earlier, before, after) = (placed[..placed.size - 1], text[..last.offset], text[last.offset..])
+    mark = Item.mark(last.mark.meaning())
+    marks_keep_their_offsets(before, earlier)
+    prove with_marks(text, 0, placed)
+      == with_marks(before, 0, earlier) + ([mark] + items.plain(after))
+    progress.one_after_another(start, with_marks(before, 0, earlier), [mark] + items.plain(after))
+    if recorded(earlier) is some(so_far) and recorded(placed) is some(found) {
+      progress.one_item(Progress { text: before, recorded: so_far }, mark, items.plain(after))
+      progress.bytes_are_added(Progress { text: before, recorded: found }, after, [])
+      prove before + after == text and items.plain(after) + [] == items.plain(after)
+    }
+  } else {
+    progress.bytes_are_added(start, text, [])
+    prove items.plain(text) + [] == items.plain(text)
+  }
+}

@@ -34,3 +34,28 @@ pub proof fn only_bytes_are_text(start: Progress, written: [Item]) {
     prove items.text_of(written) == items.text_of([first]) + items.text_of(written[1..])
   }
 }
+
+pub proof fn one_after_another(start: Progress, first: [Item], second: [Item]) {
+  decreases first.size
+  claim start.after_all(first + second)
+    == if start.after_all(first) is some(next) { next.after_all(second) } else { none }
+
+  if first.size > 0 {
+    prove (first + second)[1..] == first[1..] + second
+    if start.after(first[0]) is some(next) { one_after_another(next, first[1..], second) }
+  }
+}
+
+pub proof fn same_meanings_are_same_spans(a: [Span], b: [Span]) {
+  require is_permutation(a.map(meaning_of), b.map(meaning_of))
+  claim is_permutation(a, b)
+
+  prove every span: Span { a.count_of(span) == b.count_of(span) } by {
+    meaning_counts(a, span)
+    meaning_counts(b, span)
+  }
+}
+
+proof fn meaning_counts(spans: [Span], span: Span) {
+  claim spans.map(meaning_of).count_of(meaning_of(span)) == spans.count_of(span)
+}
