@@ -5,6 +5,7 @@ import scan
 import ./core/files { File }
 import ./notation/carets { Notation }
 import ./notation/draft { Draft }
+import ./notation/headers
 import ./notation/lines { Line }
 import ./notation/marks { Mark }
 import ./notation/names
@@ -55,4 +56,35 @@ pub fn inline_marks_read_back(file: File, notation: Notation) -> Bool {
   prove is_permutation(found.spans, file.spans)
   prove found.spans == file.spans
   found == file
+}
+
+// A file's header, whatever its name. It stays on one line.
+pub fn header_reads_back(name: Str) -> Bool {
+  claim succeeds and result
+
+  spelled = names.spell(name)
+  proof names.spelling_reads_back(spelled, name, ">")
+  header = headers.spell(name)
+  prove header.bytes == "<|file ".bytes + (spelled.bytes + ">".bytes)
+  not header.has('\n') and headers.is_header(header) and headers.read_name(header) == name
+}
+
+// The label after a run of carets. It stays on their line, and doesn't pass for another run.
+pub fn caret_label_reads_back(label: Str) -> Bool {
+  claim succeeds and result
+
+  spelled = carets.spell_label(label)
+  proof names.quotes_read_back(label, [])
+  var scanner = scan.new(spelled)
+  scanner.skip_while(carets.blanks)
+  prove label.is_empty() or scanner.rest == spelled.bytes[1..]
+  prove if spelled.bytes == " ".bytes + names.in_quotes(label) {
+    scanner.rest.bytes[1..] == names.in_quotes(label)[1..]
+      and names.unquoted(scanner.rest.bytes[1..])
+        == some(names.Found { name: label.bytes, rest: [] })
+  }
+
+  not spelled.has('\n')
+    and not scanner.rest.starts_with("^")
+    and carets.read_label(edit scanner) == label
 }

@@ -8,7 +8,7 @@ import ./lines { Line }
 import ./marks
 import ./names
 
-const blanks = ascii_set(" \t")
+pub const blanks = ascii_set(" \t")
 
 // A sign that held one of these could be taken for a part of a caret line or of a mark.
 pub type CommentSign = Text
@@ -64,7 +64,16 @@ pub fn read(line: Line, notation: Notation) -> CaretLine fails Mistake {
   }
 }
 
-fn read_label(edit scanner: Scanner) -> Text fails Problem {
+pub fn read_label(edit scanner: Scanner) -> Text fails Problem {
+  spec written = old scanner.rest
+
+  claim if written.is_empty() or is_bare(written) { succeeds and result == written }
+  claim if written.starts_with(`"`)
+      and names.unquoted(written.bytes[1..]) is some(found)
+      and found.rest.size == 0 {
+    succeeds and result == found.name
+  }
+
   if not scanner.eat(`"`) {
     if has_later_carets(scanner.rest) { fail :carets_after_label }
     if scanner.rest.contains(marks.sign) { fail :mark_in_label }
@@ -78,7 +87,11 @@ fn read_label(edit scanner: Scanner) -> Text fails Problem {
 }
 
 // In `// ^ a  ^ b`, the author meant two spans, and would silently get one labeled "a  ^ b".
-fn has_later_carets(label: Str) -> Bool { label.words().any(word => word.starts_with("^")) }
+fn has_later_carets(label: Str) -> Bool {
+  claim result == label.bytes.word_list().any(word => word.starts_with("^"))
+
+  label.words().any(word => word.starts_with("^"))
+}
 
 // Returns the offset of the caret that has to be escaped, if a clean line looks like a caret line.
 pub fn find_caret_to_escape(clean: Str, notation: Notation) -> Size? {
@@ -115,7 +128,16 @@ fn choose_lead(above: Str, first_caret: Int, notation: Notation) -> Text? {
   none
 }
 
-fn spell_label(label: Str) -> Text {
+pub fn spell_label(label: Str) -> Text {
+  claim not result.has('\n')
+  claim if label.is_empty() {
+    result.is_empty()
+  } else {
+    result == " ".bytes + names.in_quotes(label) or result == " " + label and is_bare(label)
+  }
+
+  proof no_controls_means_no_lf(label)
+  proof first_caret_begins_a_word(label)
   if label.is_empty() { return "" }
   needs_quotes = label.starts_with(`"`)
     or label.has_controls()
@@ -124,4 +146,29 @@ fn spell_label(label: Str) -> Text {
     or label.contains(marks.sign)
 
   " {if needs_quotes { names.quote(label) } else { label }}"
+}
+
+// Whether a label can stand after carets without quotes.
+spec fn is_bare(label: Str) -> Bool {
+  label.size > 0
+    and label[0] is not ' ' | '\t' | '"' | '^'
+    and label[label.size - 1] is not ' ' | '\t'
+    and not has_later_carets(label)
+    and not label.contains(marks.sign)
+}
+
+proof fn no_controls_means_no_lf(label: Str) {
+  claim label.has_controls() or not label.has('\n')
+
+  if label.bytes.find('\n') is some(at) {
+    utf8_chars_cut(label, at)
+    prove utf8_chars(label.bytes[at..])[0] == 10
+    prove utf8_chars(label)[utf8_chars(label.bytes[..at]).size] == 10
+  }
+}
+
+proof fn first_caret_begins_a_word(label: Str) {
+  claim if label.starts_with("^") { has_later_carets(label) }
+
+  if label.starts_with("^") { prove label.bytes.word_list()[0].starts_with("^") }
 }
