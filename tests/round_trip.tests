@@ -1,6 +1,8 @@
 // Random text seldom looks like a mark, so these tests build theirs from pieces of the notation.
 
 import marked { File, Fixture, Notation, Span, Style }
+import ./author { Length, typed }
+import ./reader
 
 const pieces: List<Text> = [
   "abc",
@@ -77,6 +79,30 @@ test "any files read back as they were rendered" (first: FilePlan, others: FileP
 test "any text, label and notation read back" (text: Text, label: Text, notation: Notation) {
   spans = boundaries(text).map(at => Span { start: at, end: text.size, label })
   expect reads_back(Fixture.of(File.new(text, spans, label)), notation)
+}
+
+// `render` checks itself with the package's own parser, so a slip that both made would get past it.
+test "the plain reader finds the same files in what's rendered" (seed: u64, length: Length) {
+  author = typed(seed, length)
+  fixture = marked.parse(author.source, author.notation)
+  for style in Style.all {
+    source = marked.render(fixture, author.notation, style)
+    expect reader.read(source, author.notation) == author.files
+  }
+}
+
+// The proofs leave out how text is told from a caret line.
+test "every two spans of a comment with carets read back" {
+  set_time_limit(120s)
+  comment = each("//", "", "<")
+  text = "abcd\n {comment} ^<|^\r"
+  spans = every_span(text, "^").filter(span => span.start >= 4)
+  for first in spans {
+    for second in spans {
+      files = ["a", "b"].map(name => File.new(text, [first, second], name))
+      expect reads_back(Fixture.new(files), Notation { comment })
+    }
+  }
 }
 
 fn every_span(text: Str, label: Str) -> List<Span> {
