@@ -12,10 +12,19 @@ type Edge { offset: Size, column: Int }
 // column, so its two edges share one.
 pub type Columns { edges: List<Edge> }
 
+pub spec fn Columns.is_within(self, size: Int) -> Bool {
+  every edge in @edges { edge.offset <= size }
+}
+
 pub fn Columns.new(line: Str, tab_width: TabWidth) -> Columns {
+  claim result.is_within(line.size)
+
   var edge = Edge { offset: 0, column: 0 }
   var edges: List<Edge> = [edge]
   for grapheme in unicode.graphemes(line) {
+    invariant edge.offset + _rest.rest.size == line.size
+    invariant every earlier in edges { earlier.offset <= line.size }
+
     edge = Edge {
       offset: edge.offset + grapheme.size,
       column: step(edge.column, grapheme, tab_width),

@@ -26,6 +26,9 @@ pub type Draft {
   pub readonly spans: List<Span> = [],
   ranges: OpenRanges = OpenRanges.new(),
 }
+  claim if @line_columns is some(columns) {
+    @line_start is some(start) and columns.is_within(@text.size - start)
+  }
 
 pub fn Draft.new() -> Draft { Draft {} }
 
@@ -121,10 +124,13 @@ pub fn Draft.add_carets(edit self, carets: CaretLine, tab_width: TabWidth) fails
   claim @text == old @text and @held_ending == old @held_ending and @line_start == old @line_start
   claim (old @spans).is_prefix_of(@spans)
 
-  // Each run adds one span, which doesn't reach back to an earlier line.
+  // Each run adds one span, which has the line's label and lies on the latest content line.
   claim if succeeds { @spans.size == old @spans.size + carets.runs.size }
   claim every i in old @spans.size..@spans.size {
-    @line_start is some(start) and start <= @spans[i].start
+    @line_start is some(start)
+      and start <= @spans[i].start
+      and @spans[i].end <= @text.size
+      and @spans[i].label == carets.label
   }
 
   line_start = @line_start
