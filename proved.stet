@@ -78,11 +78,6 @@ pub fn caret_label_reads_back(label: Str) -> Bool {
   var scanner = scan.new(spelled)
   scanner.skip_while(carets.blanks)
   prove label.is_empty() or scanner.rest == spelled.bytes[1..]
-  prove if spelled.bytes == " ".bytes + names.in_quotes(label) {
-    scanner.rest.bytes[1..] == names.in_quotes(label)[1..]
-      and names.unquoted(scanner.rest.bytes[1..])
-        == some(names.Found { name: label.bytes, rest: [] })
-  }
 
   not spelled.has('\n')
     and not scanner.rest.starts_with("^")

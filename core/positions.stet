@@ -62,8 +62,6 @@ pub fn offset_at(text: Str, position: Position, unit: Unit) -> Int? {
   spec start = text.size - rest.size
   prove every offset in 0..=text.size {
     if position.is_at(text, offset, unit) { is_on_line(text, start, offset, position.column, unit) }
-  } by {
-    line_is_found(text, start, offset, position, unit)
   }
 
   var column = 0
@@ -86,7 +84,6 @@ pub fn offset_at(text: Str, position: Position, unit: Unit) -> Int? {
 
     if next.is_empty() or next == "\n" { return none }
     proof other_chars_have_no_lf(next)
-    prove text.bytes[start..at + next.size] == text.bytes[start..at] + next.bytes
     proof sizes_add_up(text, start, at, at + next.size, unit)
     column += unit.measure(next)
     rest = rest[next.size..]

@@ -137,7 +137,6 @@ pub fn spell_label(label: Str) -> Text {
   }
 
   proof no_controls_means_no_lf(label)
-  proof first_caret_begins_a_word(label)
   if label.is_empty() { return "" }
   needs_quotes = label.starts_with(`"`)
     or label.has_controls()
@@ -157,18 +156,4 @@ spec fn is_bare(label: Str) -> Bool {
     and not label.contains(marks.sign)
 }
 
-proof fn no_controls_means_no_lf(label: Str) {
-  claim label.has_controls() or not label.has('\n')
-
-  if label.bytes.find('\n') is some(at) {
-    utf8_chars_cut(label, at)
-    prove utf8_chars(label.bytes[at..])[0] == 10
-    prove utf8_chars(label)[utf8_chars(label.bytes[..at]).size] == 10
-  }
-}
-
-proof fn first_caret_begins_a_word(label: Str) {
-  claim if label.starts_with("^") { has_later_carets(label) }
-
-  if label.starts_with("^") { prove label.bytes.word_list()[0].starts_with("^") }
-}
+proof fn no_controls_means_no_lf(label: Str) { claim label.has_controls() or not label.has('\n') }

@@ -23,7 +23,6 @@ pub fn Columns.new(line: Str, tab_width: TabWidth) -> Columns {
   var edges: List<Edge> = [edge]
   for grapheme in unicode.graphemes(line) {
     invariant edge.offset + _rest.rest.size == line.size
-    invariant every earlier in edges { earlier.offset <= line.size }
 
     edge = Edge {
       offset: edge.offset + grapheme.size,

@@ -26,10 +26,6 @@ pub fn split(text: Str) -> List<Line> {
   var lines = List<Line>(), rest = text
   loop {
     invariant joined(lines) + rest.bytes == text
-    invariant every i in 0..lines.size { lines[i].start == joined(lines[..i]).size }
-    invariant every line in lines {
-      not line.body.has('\n') and comes_off_again(line.body, line.ending)
-    }
 
     start = text.size - rest.size
     (before, after) = rest.cut('\n')

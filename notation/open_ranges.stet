@@ -92,11 +92,9 @@ proof fn latest_is_found(stack: [OpenRange?], index: Int, tag: Tag) {
   claim stack[index] == some(all[at])
     and without_gaps(stack.with_item_at(index, none)) == all.without(at)
 
-  prove stack == stack[..index] + [stack[index]] + stack[index + 1..]
   prove stack.with_item_at(index, none) == stack[..index] + [none] + stack[index + 1..]
   prove all
     == without_gaps(stack[..index])
       + without_gaps([stack[index]])
       + without_gaps(stack[index + 1..])
-  prove every range in without_gaps(stack[index + 1..]) { range.tag != tag }
 }

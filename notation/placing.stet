@@ -50,7 +50,6 @@ pub fn place(spans: [Span]) -> List<PlacedMark> {
 
   var events = List<(Int, Event, Int)>()
   for index, span in outer_first {
-    invariant are_events_of(events, outer_first, index)
     invariant finished(outer_first, events) == outer_first[..index].map(meaning_of)
 
     if span.is_empty() {
@@ -67,10 +66,8 @@ pub fn place(spans: [Span]) -> List<PlacedMark> {
   })
 
   proof sorting_keeps_events(outer_first, unsorted, events)
-  prove every l in 0..events.size {
-    every k in 0..l { precedes(events[k], events[l]) }
-  }
 
+  // This is all that the rest of the proof needs to know about the tags and the events.
   prove is_schedule(outer_first, tags, events)
 
   // A closing mark names its range, unless no other range's mark has come since that one opened.
@@ -78,6 +75,8 @@ pub fn place(spans: [Span]) -> List<PlacedMark> {
   spec var open: [Int] = []
   for step, (offset, event, index) in events {
     invariant placed.size == step and every k in 0..step { placed[k].offset == events[k].0 }
+
+    // `open` lists the ranges that a reader has open at this point, as indexes in `outer_first`.
     invariant are_open(open, events, step, outer_first.size)
     invariant recorded(placed) == some(expected(outer_first, tags, events[..step], open))
     invariant if just_opened is some(latest) { open.last() == some(latest) }
@@ -92,13 +91,10 @@ pub fn place(spans: [Span]) -> List<PlacedMark> {
     if event is :opens { just_opened = index } else if event is :closes { just_opened = none }
     proof one_event(outer_first, tags, events, step, open, mark)
     spec open = open_after(open, event, index)
-    spec before = placed
     placed.push(PlacedMark { offset, mark })
-    prove placed[..placed.size - 1] == before
   }
 
   proof nothing_stays_open(outer_first, tags, events, open)
-  prove events[..events.size] == events and outer_first[..outer_first.size] == outer_first
   prove is_permutation(outer_first.map(meaning_of), spans.map(meaning_of))
   placed
 }
@@ -138,12 +134,7 @@ fn LabelUse.choose_tag(edit self, span: Span) -> Tag {
     every end in old @open_ends { end <= span.start or span.end <= end }
   }
 
-  while @open_ends.last() is some(end) and end <= span.start {
-    invariant @open_ends.is_prefix_of(old @open_ends)
-    invariant every i in @open_ends.size..old @open_ends.size { (old @open_ends)[i] <= span.start }
-
-    _ = @open_ends.pop()
-  }
+  while @open_ends.last() is some(end) and end <= span.start { _ = @open_ends.pop() }
 
   if @open_ends.last() is some(end) and end < span.end {
     @last_number += 1

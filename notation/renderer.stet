@@ -90,17 +90,11 @@ pub fn render_content(line: Line, placed: [PlacedMark], notation: Notation) -> T
     spec done = placing.with_marks(text.bytes[..written], line.start, placed[..index])
 
     invariant 0 <= written <= text.size and items.reads_as(out, done) and not out.ends_with("<")
-    invariant if index > 0 {
-      written == placed[index - 1].offset - line.start
-    } else {
-      written == 0
-    }
 
     spec (before, at) = (out.bytes, offset - line.start)
     out.add(escape_between(text, written, offset - line.start, caret))
     spec with_text = out.bytes
     spec so_far = done + items.plain(text.bytes[written..at])
-    prove with_text == before + with_text[before.size..]
     proof items.pieces_join(
       before,
       done,
@@ -108,22 +102,15 @@ pub fn render_content(line: Line, placed: [PlacedMark], notation: Notation) -> T
       items.plain(text.bytes[written..at]),
     )
     out.add(marks.spell(mark))
-    prove out.bytes == with_text + out.bytes[with_text.size..]
     proof items.mark_reads_back(out.bytes[with_text.size..], mark.meaning())
     proof items.pieces_join(with_text, so_far, out.bytes[with_text.size..], [
       Item.mark(mark.meaning()),
     ])
     proof more_text(text, line.start, placed[..index], written, at)
-    prove placed[..index + 1][..index] == placed[..index]
-      and text.bytes[..at][..at] == text.bytes[..at]
-    prove placing.with_marks(text.bytes[..at], line.start, placed[..index + 1])
-      == so_far + [Item.mark(mark.meaning())]
     written = offset - line.start
   }
 
   last = escape_between(text, written, text.size, caret)
-  prove placed[..placed.size] == placed and text.bytes[..text.size] == text.bytes
-  proof more_text(text, line.start, placed, written, text.size)
   proof items.reads_before(last, items.plain(text.bytes[written..]), [])
   proof items.reads_before(out, placing.with_marks(text.bytes[..written], line.start, placed), last)
   out + last
@@ -145,9 +132,6 @@ fn escape_between(text: Str, from: Int, to: Int, caret: Size?) -> Text {
       after,
       items.plain(right),
     )
-    prove text.bytes[from..to] == left + "^".bytes + right
-    prove items.plain(text.bytes[from..to])
-      == items.plain(left) + items.plain("^") + items.plain(right)
     "{before}{marks.sign}^{after}"
   } else {
     marks.escape(text[from..to])
@@ -159,6 +143,4 @@ proof fn more_text(text: [u8], start: Int, placed: [PlacedMark], from: Int, to: 
   require from == if placed.last() is some(last) { last.offset - start } else { 0 }
   claim placing.with_marks(text[..to], start, placed)
     == placing.with_marks(text[..from], start, placed) + items.plain(text[from..to])
-
-  prove text[..to][..from] == text[..from][..from] and text[..to][from..] == text[from..to]
 }

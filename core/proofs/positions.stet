@@ -20,10 +20,7 @@ proof fn line_is_found(text: Str, start: Int, offset: Int, position: Position, u
 
   if start <= offset <= text.size {
     prove text.bytes[..offset] == text.bytes[..start] + text.bytes[start..offset]
-  } else if 0 <= offset < start {
-    prove text.bytes[..start] == text.bytes[..offset] + text.bytes[offset..start]
-    prove text.bytes[offset..start].has('\n')
-  }
+  } else if 0 <= offset < start {}
 }
 
 proof fn sizes_add_up(text: Str, from: Int, middle: Int, to: Int, unit: Unit) {
@@ -34,11 +31,8 @@ proof fn sizes_add_up(text: Str, from: Int, middle: Int, to: Int, unit: Unit) {
   claim unit.size_of(text.bytes[from..to]) == unit.size_of(left) + unit.size_of(right)
   claim if middle < to { unit.size_of(right) > 0 }
 
-  utf8_part(text, from, middle)
   utf8_part(text, middle, to)
-  prove text.bytes[from..to] == left + right
   utf16_join(left, right)
-  if middle < to { utf8_rest(right) }
 }
 
 proof fn first_char_is_whole(text: Str, size: Int, at: Int) {
@@ -54,9 +48,4 @@ proof fn first_char_is_whole(text: Str, size: Int, at: Int) {
 proof fn other_chars_have_no_lf(char: Str) {
   require char.bytes.char_count() <= 1, char != "\n"
   claim not char.bytes.has('\n')
-
-  if char.bytes.find('\n') is some(at) {
-    first_char_is_whole(char, char.size, at)
-    first_char_is_whole(char, char.size, at + 1)
-  }
 }

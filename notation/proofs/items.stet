@@ -8,11 +8,7 @@ pub proof fn text_before_sign_is_plain(written: [u8], end: Int) {
 
   if end > 0 {
     text_before_sign_is_plain(written, end - 1)
-    prove not written[end - 1..].starts_with("<|") by {
-      appears_at_starts_with(written, "<|", end - 1)
-    }
-
-    prove read(written[end - 1..]) == plain([written[end - 1]]) + read(written[end..])
+    prove not written[end - 1..].starts_with("<|")
   }
 }
 
@@ -25,24 +21,11 @@ pub proof fn whole_line_marks_are_mistakes(written: [u8]) {
 pub proof fn reads_before(written: [u8], items: [Item], rest: [u8]) {
   require reads_as(written, items), not makes_sign(written, rest)
   claim read(written + rest) == items + read(rest)
-
-  spec next = Rest { bytes: rest }
-  prove read(written + next.bytes) == items + read(next.bytes)
 }
 
 pub proof fn pieces_join(left: [u8], left_items: [Item], right: [u8], right_items: [Item]) {
   require reads_as(left, left_items), reads_as(right, right_items), not makes_sign(left, right)
   claim reads_as(left + right, left_items + right_items)
-
-  prove every rest: Rest {
-    if not makes_sign(left + right, rest.bytes) {
-      read(left + right + rest.bytes) == left_items + right_items + read(rest.bytes)
-    }
-  } by {
-    reads_before(right, right_items, rest.bytes)
-    reads_before(left, left_items, right + rest.bytes)
-    prove left + right + rest.bytes == left + (right + rest.bytes)
-  }
 }
 
 pub proof fn text_without_sign_reads_back(text: [u8]) {
@@ -54,22 +37,12 @@ pub proof fn text_without_sign_reads_back(text: [u8]) {
       read(text + rest.bytes) == plain(text) + read(rest.bytes)
     }
   } by {
-    prove every at in 0..text.size { not appears_at(text + rest.bytes, "<|", at) } by {
-      prove not appears_at(text, "<|", at)
-    }
-
     text_before_sign_is_plain(text + rest.bytes, text.size)
-    prove (text + rest.bytes)[..text.size] == text
-      and (text + rest.bytes)[text.size..] == rest.bytes
   }
 }
 
 pub proof fn escapes_read_back() {
   claim reads_as("<||", plain("<|")) and reads_as("<|^", plain("^")) and reads_as([], [])
-
-  prove every rest: Rest {
-    ("<||".bytes + rest.bytes)[3..] == rest.bytes and ("<|^".bytes + rest.bytes)[3..] == rest.bytes
-  }
 }
 
 pub proof fn escaped_text_reads_back(text: [u8]) {
@@ -78,9 +51,6 @@ pub proof fn escaped_text_reads_back(text: [u8]) {
 
   if text.find_bytes("<|") is some(at) {
     (before, after) = (text[..at], text[at + 2..])
-    prove every i in 0..before.size { not appears_at(before, "<|", i) } by {
-      prove not appears_at(text, "<|", i)
-    }
 
     text_without_sign_reads_back(before)
     escapes_read_back()
@@ -92,10 +62,6 @@ pub proof fn escaped_text_reads_back(text: [u8]) {
       after.replace("<|", "<||"),
       plain(after),
     )
-    prove text == before + "<|".bytes + after
-    prove plain(text) == plain(before) + plain("<|") + plain(after)
-  } else {
-    text_without_sign_reads_back(text)
   }
 }
 
@@ -107,6 +73,5 @@ pub proof fn mark_reads_back(written: [u8], mark: Meaning) {
     read(written + rest.bytes) == [Item.mark(mark)] + read(rest.bytes)
   } by {
     marks.spelling_reads_back(written, mark, rest.bytes)
-    prove (written + rest.bytes)[2..] == written[2..] + rest.bytes
   }
 }

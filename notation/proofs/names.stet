@@ -7,9 +7,6 @@ pub proof fn spelling_reads_back(written: [u8], name: [u8], rest: [u8]) {
   claim name_at(written + rest) == some(Found { name, rest })
 
   quotes_read_back(name, rest)
-  if written == in_quotes(name) {
-    prove (written + rest)[1..] == name.flat_map(escaped) + `"`.bytes + rest
-  }
 }
 
 pub proof fn quotes_read_back(name: [u8], rest: [u8]) {

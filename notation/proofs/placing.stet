@@ -125,9 +125,6 @@ proof fn sorting_keeps_events(spans: [Span], unsorted: [Entry], events: [Entry])
   require are_events_of(unsorted, spans, spans.size), is_permutation(events, unsorted)
   claim are_events_of(events, spans, spans.size)
   claim is_permutation(finished(spans, events), finished(spans, unsorted))
-
-  prove every entry in unsorted { events.has(entry) }
-  prove every entry in events { unsorted.has(entry) }
 }
 
 proof fn one_event(
@@ -155,7 +152,6 @@ proof fn one_event(
   claim expected(spans, tags, events[..step], open).after(mark.meaning(), offset)
     == some(expected(spans, tags, events[..step + 1], next))
 
-  prove events[..step + 1] == events[..step] + [events[step]]
   prove finished(spans, events[..step + 1])
     == finished(spans, events[..step])
       + if event is :opens { [] } else { [meaning_of(spans[index])] }
@@ -177,15 +173,7 @@ proof fn open_ranges_follow(spans: [Span], tags: [Tag], events: [Entry], step: I
   spec (event, index) = (events[step].1, events[step].2)
   claim are_open(open_after(open, event, index), events, step + 1, spans.size)
 
-  prove every i in 0..spans.size {
-    has_event(events, step + 1, :opens, i)
-        == (has_event(events, step, :opens, i) or event is :opens and i == index)
-      and has_event(events, step + 1, :closes, i)
-        == (has_event(events, step, :closes, i) or event is :closes and i == index)
-  }
-
   if event is :opens {
-    prove not has_event(events, step, :closes, index)
     prove every i in open { i < index } by { prove has_event(events, step, :opens, i) }
   }
 }
@@ -201,15 +189,10 @@ proof fn closes_its_own_range(spans: [Span], tags: [Tag], events: [Entry], step:
     if later > index { tags[later].meaning() != tags[index].meaning() }
   }
 
-  prove has_event(events, events.size, :opens, index)
-  prove has_event(events, step, :opens, index) and not has_event(events, step, :closes, index)
   prove every later in open {
     if later > index { tags[later] != tags[index] }
   } by {
     prove has_event(events, step, :opens, later) and not has_event(events, step, :closes, later)
-    prove spans[later].start < spans[index].end and spans[later].start < spans[later].end
-    prove has_event(events, events.size, :closes, later)
-    prove spans[index].end < spans[later].end
   }
 }
 
@@ -219,7 +202,6 @@ proof fn nothing_stays_open(spans: [Span], tags: [Tag], events: [Entry], open: [
 
   if open.size > 0 {
     prove open.has(open[0]) and has_event(events, events.size, :opens, open[0])
-    prove spans[open[0]].start != spans[open[0]].end
   }
 }
 
@@ -243,12 +225,9 @@ pub proof fn marks_keep_their_offsets(text: [u8], placed: [PlacedMark]) {
       == with_marks(before, 0, earlier) + ([mark] + items.plain(after))
     progress.one_after_another(start, with_marks(before, 0, earlier), [mark] + items.plain(after))
     if recorded(earlier) is some(so_far) and recorded(placed) is some(found) {
-      progress.one_item(Progress { text: before, recorded: so_far }, mark, items.plain(after))
       progress.bytes_are_added(Progress { text: before, recorded: found }, after, [])
-      prove before + after == text and items.plain(after) + [] == items.plain(after)
     }
   } else {
     progress.bytes_are_added(start, text, [])
-    prove items.plain(text) + [] == items.plain(text)
   }
 }

@@ -5,8 +5,6 @@ part of progress
 pub proof fn one_item(start: Progress, item: Item, rest: [Item]) {
   claim start.after_all([item] + rest)
     == if start.after(item) is some(next) { next.after_all(rest) } else { none }
-
-  prove ([item] + rest)[1..] == rest
 }
 
 pub proof fn bytes_are_added(start: Progress, text: [u8], rest: [Item]) {
@@ -15,10 +13,7 @@ pub proof fn bytes_are_added(start: Progress, text: [u8], rest: [Item]) {
     == Progress { ..start, text: start.text + text }.after_all(rest)
 
   if text.size > 0 {
-    prove items.plain(text) + rest == [Item.byte(text[0])] + (items.plain(text[1..]) + rest)
-    one_item(start, :byte(text[0]), items.plain(text[1..]) + rest)
     bytes_are_added(Progress { ..start, text: start.text + [text[0]] }, text[1..], rest)
-    prove start.text + [text[0]] + text[1..] == start.text + text
   }
 }
 
@@ -30,8 +25,6 @@ pub proof fn only_bytes_are_text(start: Progress, written: [Item]) {
 
   if written.first() is some(first) and start.after(first) is some(next) {
     only_bytes_are_text(next, written[1..])
-    prove written == [first] + written[1..]
-    prove items.text_of(written) == items.text_of([first]) + items.text_of(written[1..])
   }
 }
 
@@ -41,7 +34,6 @@ pub proof fn one_after_another(start: Progress, first: [Item], second: [Item]) {
     == if start.after_all(first) is some(next) { next.after_all(second) } else { none }
 
   if first.size > 0 {
-    prove (first + second)[1..] == first[1..] + second
     if start.after(first[0]) is some(next) { one_after_another(next, first[1..], second) }
   }
 }
@@ -50,10 +42,7 @@ pub proof fn same_meanings_are_same_spans(a: [Span], b: [Span]) {
   require is_permutation(a.map(meaning_of), b.map(meaning_of))
   claim is_permutation(a, b)
 
-  prove every span: Span { a.count_of(span) == b.count_of(span) } by {
-    meaning_counts(a, span)
-    meaning_counts(b, span)
-  }
+  prove every span: Span { a.count_of(span) == b.count_of(span) } by { meaning_counts(a, span) }
 }
 
 proof fn meaning_counts(spans: [Span], span: Span) {
