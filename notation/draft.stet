@@ -1,6 +1,6 @@
 // One file, while the parser is working through its lines.
 
-import scan
+import scan { Scanner }
 import ../core/files { File, Span }
 import ./carets { CaretLine }
 import ./columns { Columns, TabWidth }
@@ -58,34 +58,43 @@ pub fn Draft.add_content(edit self, line: Line) fails Mistake {
 
   var scanner = scan.new(line.body)
   loop {
-    invariant meant == @progress().after_all(items.read(scanner.rest))
+    invariant meant == @outcome(scanner.rest)
 
-    spec (before, unread) = (@progress(), scanner.rest.bytes)
-    @text.add(scanner.eat_until_text(marks.sign))
-    spec skipped = unread.size - scanner.rest.size
-    proof items.text_before_sign_is_plain(unread, skipped)
-    proof progress.bytes_are_added(before, unread[..skipped], items.read(scanner.rest))
-    prove meant == @progress().after_all(items.read(scanner.rest))
-    proof items.whole_line_marks_are_mistakes(scanner.rest)
-
-    spec (here, next) = (@progress(), items.read(scanner.rest))
+    @add_text_before_sign(edit scanner)
     at = line.start + scanner.offset()
+    proof items.whole_line_marks_are_mistakes(scanner.rest)
     if headers.starts_with_mark(scanner.rest) { fail Mistake { problem: :not_alone_on_line, at } }
     if not scanner.eat(marks.sign) { return }
+    @add_escape_or_mark(edit scanner, at)
+  }
+}
 
-    if marks.read_escape(edit scanner) is some(literal) {
-      prove next == items.plain(literal) + items.read(scanner.rest)
-      proof progress.bytes_are_added(here, literal, items.read(scanner.rest))
-      @text.add(literal)
-      prove @progress() == Progress { ..here, text: here.text + literal.bytes }
-      prove meant == @progress().after_all(items.read(scanner.rest))
-    } else {
-      mark = marks.read(edit scanner) catch problem { fail Mistake { problem, at } }
-      prove next == [Item.mark(mark.meaning())] + items.read(scanner.rest)
-      proof progress.one_item(here, :mark(mark.meaning()), items.read(scanner.rest))
-      @add_mark(mark, at)
-      prove meant == @progress().after_all(items.read(scanner.rest))
-    }
+fn Draft.add_text_before_sign(edit self, edit scanner: Scanner) {
+  claim @outcome(scanner.rest) == (old self).outcome(old scanner.rest)
+  claim scanner.rest.is_empty() or scanner.rest.starts_with(marks.sign)
+
+  text = scanner.eat_until_text(marks.sign)
+  proof items.text_before_sign_is_plain(old scanner.rest, text.size)
+  proof progress.bytes_are_added(@progress(), text, items.read(scanner.rest))
+  @text.add(text)
+}
+
+// Reads what follows the sign that's at the offset `at` in the fixture.
+fn Draft.add_escape_or_mark(edit self, edit scanner: Scanner, at: Size) fails Mistake {
+  spec written = marks.sign.bytes + old scanner.rest.bytes
+
+  claim (old self).outcome(written) == if succeeds { @outcome(scanner.rest) } else { none }
+
+  prove written[2..] == scanner.rest
+  if marks.read_escape(edit scanner) is some(literal) {
+    prove items.read(written) == items.plain(literal) + items.read(scanner.rest)
+    proof progress.bytes_are_added(@progress(), literal, items.read(scanner.rest))
+    @text.add(literal)
+  } else {
+    mark = marks.read(edit scanner) catch problem { fail Mistake { problem, at } }
+    prove items.read(written) == [Item.mark(mark.meaning())] + items.read(scanner.rest)
+    proof progress.one_item(@progress(), :mark(mark.meaning()), items.read(scanner.rest))
+    @add_mark(mark, at)
   }
 }
 
@@ -189,3 +198,6 @@ pub spec fn Draft.progress(self) -> Progress {
 pub spec fn Draft.at_next_line(self) -> Progress {
   Progress { ..@progress(), text: @text.bytes + @held_ending.bytes }
 }
+
+// What the draft will have found once it has read the rest of its line, unless that's refused.
+spec fn Draft.outcome(self, rest: [u8]) -> Progress? { @progress().after_all(items.read(rest)) }

@@ -1,5 +1,7 @@
 // Writes files and their spans as a fixture that the parser reads back.
 
+part proofs/renderer
+
 import ../core/files { File, Span }
 import ../core/fixtures { Fixture }
 import ./carets { Notation }
@@ -87,32 +89,18 @@ pub fn render_content(line: Line, placed: [PlacedMark], notation: Notation) -> T
   var out = "", written = 0
   proof items.escapes_read_back()
   for index, PlacedMark { offset, mark } in placed {
-    spec done = placing.with_marks(text.bytes[..written], line.start, placed[..index])
+    invariant has_written(out, text, written, line.start, placed[..index])
 
-    invariant 0 <= written <= text.size and items.reads_as(out, done) and not out.ends_with("<")
-
-    spec (before, at) = (out.bytes, offset - line.start)
-    out.add(escape_between(text, written, offset - line.start, caret))
-    spec with_text = out.bytes
-    spec so_far = done + items.plain(text.bytes[written..at])
-    proof items.pieces_join(
-      before,
-      done,
-      with_text[before.size..],
-      items.plain(text.bytes[written..at]),
-    )
-    out.add(marks.spell(mark))
-    proof items.mark_reads_back(out.bytes[with_text.size..], mark.meaning())
-    proof items.pieces_join(with_text, so_far, out.bytes[with_text.size..], [
-      Item.mark(mark.meaning()),
-    ])
-    proof more_text(text, line.start, placed[..index], written, at)
+    (piece, spelled) =
+      (escape_between(text, written, offset - line.start, caret), marks.spell(mark))
+    proof piece_and_mark_follow(out, piece, spelled, text, written, line.start, placed[..index + 1])
+    out.add(piece)
+    out.add(spelled)
     written = offset - line.start
   }
 
   last = escape_between(text, written, text.size, caret)
-  proof items.reads_before(last, items.plain(text.bytes[written..]), [])
-  proof items.reads_before(out, placing.with_marks(text.bytes[..written], line.start, placed), last)
+  proof last_piece_follows(out, last, text, written, line.start, placed)
   out + last
 }
 
@@ -123,24 +111,9 @@ fn escape_between(text: Str, from: Int, to: Int, caret: Size?) -> Text {
 
   if caret is some(at) and from <= at < to {
     (before, after) = (marks.escape(text[from..at]), marks.escape(text[at + 1..to]))
-    spec (left, right) = (text.bytes[from..at], text.bytes[at + 1..to])
-    proof items.escapes_read_back()
-    proof items.pieces_join(before, items.plain(left), "<|^", items.plain("^"))
-    proof items.pieces_join(
-      before.bytes + "<|^".bytes,
-      items.plain(left) + items.plain("^"),
-      after,
-      items.plain(right),
-    )
+    proof caret_reads_back(before, after, text.bytes[from..to], at - from)
     "{before}{marks.sign}^{after}"
   } else {
     marks.escape(text[from..to])
   }
-}
-
-proof fn more_text(text: [u8], start: Int, placed: [PlacedMark], from: Int, to: Int) {
-  require 0 <= from <= to <= text.size
-  require from == if placed.last() is some(last) { last.offset - start } else { 0 }
-  claim placing.with_marks(text[..to], start, placed)
-    == placing.with_marks(text[..from], start, placed) + items.plain(text[from..to])
 }
