@@ -87,8 +87,8 @@ pub fn render_content(line: Line, placed: [PlacedMark], notation: Notation) -> T
   text = line.body + line.ending
   caret = carets.find_caret_to_escape(line.body, notation)
   var out = "", written = 0
-  proof items.escapes_read_back()
   for index, PlacedMark { offset, mark } in placed {
+    // What's been written so far reads back as the text and marks so far, whatever comes next.
     invariant has_written(out, text, written, line.start, placed[..index])
 
     (piece, spelled) =

@@ -17,10 +17,6 @@ spec fn is_on_line(text: [u8], start: Int, offset: Int, column: Int, unit: Unit)
 proof fn line_is_found(text: Str, start: Int, offset: Int, position: Position, unit: Unit) {
   require is_line_start(text, start, position.line)
   claim position.is_at(text, offset, unit) == is_on_line(text, start, offset, position.column, unit)
-
-  if start <= offset <= text.size {
-    prove text.bytes[..offset] == text.bytes[..start] + text.bytes[start..offset]
-  } else if 0 <= offset < start {}
 }
 
 proof fn sizes_add_up(text: Str, from: Int, middle: Int, to: Int, unit: Unit) {

@@ -53,7 +53,6 @@ pub proof fn escaped_text_reads_back(text: [u8]) {
     (before, after) = (text[..at], text[at + 2..])
 
     text_without_sign_reads_back(before)
-    escapes_read_back()
     escaped_text_reads_back(after)
     pieces_join(before, plain(before), "<||", plain("<|"))
     pieces_join(

@@ -50,7 +50,6 @@ proof fn last_piece_follows(
   claim items.read(out + piece) == placing.with_marks(text, start, placed)
 
   items.reads_before(piece, items.plain(text[from..]), [])
-  items.reads_before(out, placing.with_marks(text[..from], start, placed), piece)
 }
 
 proof fn more_text(text: [u8], start: Int, placed: [PlacedMark], from: Int, to: Int) {
@@ -69,7 +68,6 @@ proof fn caret_reads_back(before: [u8], after: [u8], text: [u8], at: Int) {
 
   claim items.reads_as(before + "<|^".bytes + after, items.plain(text))
 
-  items.escapes_read_back()
   items.pieces_join(before, left, "<|^", items.plain("^"))
   items.pieces_join(before + "<|^".bytes, left + items.plain("^"), after, right)
 }
