@@ -6,10 +6,11 @@
 - **Which columns do carets count, if the line above has inline marks?** The clean line's, since
   otherwise adding a cursor would move a caret's span. The carets then look shifted in the fixture,
   so the renderer never puts both kinds on one line.
-- **Can a mark be added inside another?** No, that retypes the other one. Between a label's quotes
-  it's part of the label, and between the `<` and the `|` of a sign it leaves them as text, which is
-  how a cursor inside a literal `<|` is written. Nor can a range cross one that has its label and
-  number, or that's closed by `<|/>`: the marks are read as nested, or refused.
+- **Where can a mark be added?** In a content line's text. On a caret line it would have no position
+  in the clean text, so it's refused. Inside another mark, it retypes that one: between a label's
+  quotes it's part of the label, and between the `<` and the `|` of a sign it leaves them as text,
+  which is how a cursor inside a literal `<|` is written. A range can't cross one that has its label
+  and number, or when either is closed by `<|/>`: the marks are read as nested, or refused.
 - **What are "the same spans"?** A file's spans are kept sorted, with any duplicates. So the order
   in which a program reports them doesn't matter, but how often it reports one does.
 

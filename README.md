@@ -84,24 +84,51 @@ let total = total + 1
 
 ## How sure you can be
 
-**Proved**
+The proofs are about calls that return. That no input makes the package panic is only tested.
+
+**Proved, about files and lookups**
 - Every span of every `File` runs forward, lies in its text and splits no character.
 - `File.new` and `with_spans` refuse only a span that breaks that rule, and otherwise keep exactly
   the spans that they're given, sorted.
 - A fixture has at least one file, and no two have the same name.
 - `check` and `check_file` pass exactly when the names, texts and spans are all the same.
-- `file.span` and `file.cursor` succeed exactly when there's one match, and return it.
-  `fixture.file` finds a file exactly when one has that name.
-- Once the parser has recognized a cursor, a range's mark or a caret line, recording it changes
-  neither the text nor any span found so far. Recording a caret line also leaves the next one
-  pointing at the same line. Recognizing marks, and working out their positions, is only tested.
+- `file.span`, `file.cursor` and `fixture.cursor` succeed exactly when there's one match, and return
+  it. `spans_labeled` returns just that label's spans, and `fixture.file` finds a file exactly when
+  one has that name.
+- `position_at` gives the number of LFs before an offset, and the size of its line up to there, in
+  the unit asked for. `offset_at` returns the offset that has a position, or none if no offset does.
+
+**Proved, about the parts of the round trip** (proved.stet has the first two)
+- Any text with any spans, however they overlap, reads back from its inline marks and escapes as the
+  same text and spans. This proof treats the whole text as one content line.
+- Any label, inline mark, file header or caret line's label reads back as it was written.
+- Splitting a text into lines loses no byte, and cuts at each LF and nowhere else.
+
+**Proved, about a line once the parser has decided what kind it is**
+- A content line is refused exactly when a `<|` on it begins neither a mark nor an escape, or a mark
+  closes no open range. A file isn't accepted with a range still open.
+- A content line's marks add nothing to the clean text, and take nothing from it. Each is recorded
+  at the offset that the clean text has reached, and a closing mark ends the latest open range with
+  its label and number.
+- A caret line that's accepted adds one span for each run that was read, with the line's label, on
+  the latest content line. It changes neither the text, any earlier span, nor the line that the next
+  one points at. Finding the runs, and which columns they cover, is only tested.
 
 **Checked on every call**
-- `render` parses its own output, and panics unless that gives the same files, texts and spans. That
-  it never has to panic is tested, on generated fixtures and on every three spans of a short text.
+- The whole round trip isn't proved. `render` parses its own output, and panics unless that gives
+  the same files, texts and spans. That it never has to panic is tested, on generated fixtures and
+  on every three spans of a short text.
 
 **Only tested**
-- That each mark gets the position that its author meant, and that adding one moves no other. The
-  parser is compared with a plain model on generated fixtures.
-- Caret columns, errors and their positions, `fixture.cursor`, lines and columns, and the diff.
-- Size: 100,000 spans or files, in fixtures of up to 6 MB.
+- Telling content from caret lines, headers and `<|no newline>`, when reading and when writing.
+  Sharing marks out among lines and lines among files, and a file's last line ending.
+- Caret columns, when carets are refused, and when the renderer chooses them.
+- That adding a cursor, a range or a caret line to a fixture moves no other mark. NOTES.md says
+  where one can't be added.
+- Which problem an error names, and its line and column.
+- The diff, and size: 100,000 spans or files, in fixtures of up to 6 MB.
+
+The tests compare the parser with two plain models that share none of its code. An author
+(tests/author.tests) types random fixtures in the whole notation, and knows what each one means. A
+reader (tests/reader.tests) says what any source means or where it's refused, and is given jumbles
+of marks, fixtures with a slip in them, and what `render` writes.
