@@ -11,13 +11,13 @@ pub table Problem        | message: Str {
   malformed_caret_line   | "carets take a space and one label. If this line is text, write <|^ for ^"
   carets_after_label     | "give these carets a line for each label, or put the label in quotes"
   mark_on_caret_line     | "a caret line can't hold a mark. If this line is text, write <|^ for ^"
-  mark_in_label          | "a caret line can't hold a mark. If <| is in its label, put that in quotes"
+  mark_in_label          | "a caret line can't hold a mark. Put a label that has <| in quotes"
   no_line_above          | "these carets have no content line above them in their file"
   carets_past_line       | "these carets run past the end of the clean line above them"
   malformed_header       | "a header is <|file NAME> and nothing else. Quote a name that has spaces"
   not_alone_on_line      | "this mark needs a line of its own"
   misplaced_no_newline   | "<|no newline> has to come after a file's content, as its last line"
-  mark_in_dropped_ending | "this takes off the line ending above, but a mark is between its CR and LF"
+  mark_in_dropped_ending | "this takes off a line ending that has a mark between its CR and LF"
   text_before_first_file | "only blank lines may come before the first file's header"
   duplicate_file         | "an earlier file has this name"
   several_files          | "this begins a second file, where only one was expected"
