@@ -112,6 +112,18 @@ test "a mark before a line's first caret is refused, and doesn't turn the line i
   }
 }
 
+test "an unusual space or an invisible character doesn't hide a line's carets" {
+  (line, column) = each(
+    ("//\u{3000}^^ a", 3),
+    ("\u{a0}// ^^ a", 1),
+    ("// \u{200b} ^^ a", 4),
+    ("//^^ \u{3000}^^", 6),
+    ("//^^ a\u{a0}^^ b", 6),
+  )
+
+  expect marked.parse_file("日本語です\n{line}\n") fails ParseError { line: 2, column, .. }
+}
+
 test "a comment whose caret is escaped may have marks" {
   expect parsed("<|>//<|b^><|^<|/>^ a") == ("//^^ a", "0..0, 2..3 b^")
 }
