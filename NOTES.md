@@ -27,8 +27,9 @@
 
 ## Other rules
 - A blank line is a content line, so carets don't look past it.
-- A line is a caret line even if marks stand before its first caret, and is then refused. Only `<|^`
-  makes it text.
+- A line is a caret line even if marks, invisible characters or unusual spaces stand before its first
+  caret, and is then refused. Only `<|^` makes it text. Such a character can't hide a later run in a
+  label either, unless the label is in quotes.
 - Text is kept byte for byte, with its indentation and its LF or CR LF. A lone CR doesn't end a line.
 - If a fixture ends with a caret line that has no line ending, its text has no final one either.
 - A mark may stand between a CR and its LF, unless that line ending is then taken off.

@@ -63,7 +63,7 @@ let total = total + 1
   label that begins with `/` or `^`. On a caret line, the label is the rest of the line, and only
   needs quotes if it begins with `"`, has a `<|` or has a word that begins with `^`.
 - Any other `<|` in the text, a range that isn't closed, carets past their line and a mark on a
-  caret line are errors.
+  caret line are errors. So is lining up carets with anything but plain spaces and tabs.
 - For another language, pass `Notation { comment: "#", tab_width: 8 }` to any of the `marked.`
   calls. The defaults are `//` and 4.
 

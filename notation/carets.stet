@@ -1,6 +1,7 @@
 // The spelling of caret lines, which are comments such as `//  ^^^ label`.
 
 import scan { Scanner }
+import unicode
 import ../core/files { Span }
 import ./columns { Columns, TabWidth }
 import ./errors { Mistake, Problem }
@@ -28,14 +29,46 @@ pub fn is_caret_line(body: Str, notation: Notation) -> Bool {
   after_comment.trim_start_chars(blanks).starts_with("^")
 }
 
-// Returns the offset of a line's first mark, if only its marks keep it from being a caret line. As
-// text, `//<|>^ a` would silently lose its span.
-pub fn find_stray_mark(body: Str, notation: Notation) -> Size? {
-  if body.has('^') and is_caret_line(marks.text_before_escape(body), notation) {
-    body.find_bytes(marks.sign)
-  } else {
-    none
+// Whether a person would take this for a caret line, even if `is_caret_line` doesn't.
+pub fn looks_like_caret_line(clean: Str, notation: Notation) -> Bool {
+  caret = clean.find('^') else return false
+  as_seen(clean[..caret]).trim() == as_seen(notation.comment).trim()
+}
+
+// Returns the mark or unseen character that keeps a line from being the caret line that it looks
+// like. As text, `//<|>^ a` would silently lose its span.
+pub fn find_disguise(line: Line, notation: Notation) -> Mistake? {
+  lead = line.body[..try line.body.find('^')]
+  if not looks_like_caret_line(marks.text_before_escape(line.body), notation) { return none }
+  if lead.find_bytes(marks.sign) is some(offset) {
+    return Mistake { problem: :mark_on_caret_line, at: line.start + offset }
   }
+
+  (plain, _) = unicode.split_prefix_where(lead, c => c is ' ' | '\t' or not is_unseen(c))
+  Mistake { problem: :unseen_before_carets, at: line.start + plain.size }
+}
+
+fn is_unseen(c: Char) -> Bool {
+  if c is '!'..='~' { return false }
+  c.is_space() or unicode.is_default_ignorable(c) or unicode.category(c) is :control
+}
+
+// Returns a text with a plain space for each kind of gap, and without its invisible characters.
+fn as_seen(text: Str) -> Text {
+  claim if text.starts_with("^") { result.starts_with("^") }
+
+  var seen = ""
+  for c in text.chars {
+    invariant if text.starts_with("^") { (seen.bytes + _rest.bytes).starts_with("^") }
+
+    if not is_unseen(c) {
+      seen.push_char(c)
+    } else if c.is_space() or unicode.char_width(c) > 0 {
+      seen.push(' ')
+    }
+  }
+
+  seen
 }
 
 // Reads a line that `is_caret_line` has accepted.
@@ -88,14 +121,15 @@ pub fn read_label(edit scanner: Scanner) -> Text fails Problem {
 
 // In `// ^ a  ^ b`, the author meant two spans, and would silently get one labeled "a  ^ b".
 fn has_later_carets(label: Str) -> Bool {
-  claim result == label.bytes.word_list().any(word => word.starts_with("^"))
+  claim if label.starts_with("^") { result }
 
-  label.words().any(word => word.starts_with("^"))
+  seen = as_seen(label)
+  seen.starts_with("^") or seen.contains(" ^")
 }
 
 // Returns the offset of the caret that has to be escaped, if a clean line looks like a caret line.
 pub fn find_caret_to_escape(clean: Str, notation: Notation) -> Size? {
-  if is_caret_line(clean, notation) { clean.find('^') } else { none }
+  if looks_like_caret_line(clean, notation) { clean.find('^') } else { none }
 }
 
 // Returns a caret line for each of the spans, which are sorted and begin on this line. Returns none

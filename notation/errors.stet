@@ -12,6 +12,7 @@ pub table Problem        | message: Str {
   carets_after_label     | "give these carets a line for each label, or put the label in quotes"
   mark_on_caret_line     | "a caret line can't hold a mark. If this line is text, write <|^ for ^"
   mark_in_label          | "a caret line can't hold a mark. Put a label that has <| in quotes"
+  unseen_before_carets   | "only spaces and tabs can line up carets. If this is text, write <|^ for ^"
   no_line_above          | "these carets have no content line above them in their file"
   carets_past_line       | "these carets run past the end of the clean line above them"
   malformed_header       | "a header is <|file NAME> and nothing else. Quote a name that has spaces"

@@ -60,8 +60,8 @@ fn parse_section(name: Str, section: [Line], notation: Notation) -> File fails M
 
       // A fixture that stops at its carets has the text that it had before they were added.
       if line.ending.is_empty() { draft.drop_last_ending(line.start) }
-    } else if carets.find_stray_mark(line.body, notation) is some(offset) {
-      fail Mistake { problem: :mark_on_caret_line, at: line.start + offset }
+    } else if carets.find_disguise(line, notation) is some(mistake) {
+      fail mistake
     } else {
       draft.add_content(line)
     }

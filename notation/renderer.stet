@@ -61,7 +61,8 @@ fn lay_out(spans: [Span], all: [Line], notation: Notation, style: Style) -> Layo
 
     // Counting is enough, since `draw` refuses a span that starts here and ends on a later line.
     closes_earlier_span = on_line(ends, line, end => end).size > starting.size
-    needs_escape = line.body.contains(marks.sign) or carets.is_caret_line(line.body, notation)
+    needs_escape =
+      line.body.contains(marks.sign) or carets.looks_like_caret_line(line.body, notation)
     may_draw = style is :carets and not closes_earlier_span and not needs_escape
 
     drawn = if may_draw { carets.draw(line, starting, notation) } else { none }

@@ -113,15 +113,15 @@ test "a mark before a line's first caret is refused, and doesn't turn the line i
 }
 
 test "an unusual space or an invisible character doesn't hide a line's carets" {
-  (line, column) = each(
-    ("//\u{3000}^^ a", 3),
-    ("\u{a0}// ^^ a", 1),
-    ("// \u{200b} ^^ a", 4),
-    ("//^^ \u{3000}^^", 6),
-    ("//^^ a\u{a0}^^ b", 6),
+  (line, problem, column) = each(
+    ("//\u{3000}^^ a", Problem.unseen_before_carets, 3),
+    ("\u{a0}// ^^ a", :unseen_before_carets, 1),
+    ("// \u{200b} ^^ a", :unseen_before_carets, 4),
+    ("//^^ \u{3000}^^", :carets_after_label, 6),
+    ("//^^ a\u{a0}^^ b", :carets_after_label, 6),
   )
 
-  expect marked.parse_file("日本語です\n{line}\n") fails ParseError { line: 2, column, .. }
+  expect marked.parse_file("日本語です\n{line}\n") fails ParseError { problem, line: 2, column }
 }
 
 test "a comment whose caret is escaped may have marks" {

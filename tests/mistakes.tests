@@ -48,8 +48,9 @@ test "a mistyped mark is refused wherever it's added" (seed: u64, length: Length
 }
 
 const fragments: List<Text> =
-  "<|,>,|,/,a,é,#2,\",\\,^,//, ,\t,\r,\n,<|>,<|a>,<|/>,<|file ,<|no newline>".split(',')
-    .map(fragment => copy fragment)
+  "<|,>,|,/,a,é,#2,\",\\,^,//, ,\t,\u{a0},\u{200b},\r,\n,<|>,<|a>,<|/>,<|file ,<|no newline>".split(
+    ','
+  ).map(fragment => copy fragment)
 
 test "any jumble of marks is refused at a real line, or can be written back" (picks: List<u8>) {
   source = picks.map(pick => fragments[Int(pick) % fragments.size]).join("")

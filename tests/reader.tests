@@ -157,11 +157,24 @@ fn eat(edit rest: Str, prefix: Str) -> Bool {
   true
 }
 
+// What's left of a text once it's on paper.
+fn printed(text: Str) -> Text {
+  shown = text.char_list().map(c => {
+    has_no_ink = unicode.is_default_ignorable(c) or "{c}".has_controls()
+    if c.is_space() { " " } else if has_no_ink { " ".repeat(unicode.char_width(c)) } else { "{c}" }
+  })
+
+  shown.join("")
+}
+
 // Marks before the first caret don't count, but an escape does.
 fn is_caret_line(line: Line, notation: Notation) -> Bool {
   var rest: Str = line.body, lead = ""
   while eat_token(edit rest) is some(token) and token is not :escaped(_) {
-    if token is :plain("^") { return lead.trim_chars(blanks) == notation.comment }
+    if token is :plain("^") {
+      return printed(lead).trim() == printed(notation.comment).trim()
+    }
+
     if token is :plain(more) { lead.add(more) }
   }
 
@@ -173,6 +186,10 @@ data Run { from: Int, to: Int, refusal: Refusal }
 fn read_carets(line: Line, notation: Notation) -> (List<Run>, Text) fails Refusal {
   lead = line.body.cut('^').0
   if lead.find_bytes("<|") is some(at) { fail line.refusal(line.body[at..]) }
+  if lead.trim_chars(blanks) != notation.comment {
+    (plain, _) = unicode.split_prefix_where(lead, c => c == '\t' or printed("{c}") == "{c}")
+    fail line.refusal(line.body[plain.size..])
+  }
 
   var rest = line.body[lead.size..], runs = List<Run>()
   while rest.starts_with("^") {
@@ -190,7 +207,10 @@ fn read_carets(line: Line, notation: Notation) -> (List<Run>, Text) fails Refusa
     return (runs, label)
   }
 
-  if rest.contains("<|") or rest.words().any(word => word.starts_with("^")) { fail refusal }
+  if rest.contains("<|") or printed(rest).words().any(word => word.starts_with("^")) {
+    fail refusal
+  }
+
   (runs, rest.trim_chars(blanks))
 }
 

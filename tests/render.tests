@@ -52,6 +52,7 @@ test "a fixture in the caret style is written back as it was" {
     "日本語\n//^^ wide\n",
     "abcdef\n//^ \" a\"\n// ^ \"^\"\n//  ^ \"a\\nb\"\n//   ^ \"\\\"\"\n",
     "abc\n//^ \"a <| b\"\n",
+    "abc\n//^ \"a\u{a0}^\"\n//^ a\u{a0}b\n",
     "<|file a>\nabc\n//^\n<|no newline>\n<|file b>\n",
   )
 
@@ -72,6 +73,7 @@ test "a line keeps inline marks if carets can't show all of its spans, or would 
     "ab<|x>\u{200b}c<|/>\n",
     "<|| <|x>a<|/>\n",
     "// <|^ <|x>a<|/>\n",
+    "//\u{3000}<|^ <|x>a<|/>\n",
   )
 
   expect with_carets(source) == source

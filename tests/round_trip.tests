@@ -29,6 +29,7 @@ const pieces: List<Text> = [
   "\u{feff}",
   "\u{0}",
   "\u{c}",
+  "\u{3000}",
   "👨‍👩‍👧",
   "<|file a>",
   "file",
