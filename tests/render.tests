@@ -88,3 +88,10 @@ test "a tab width too large to draw is refused, and the largest is drawn" {
   expect with_carets("<|x>\t<|/>", Notation { comment: "", tab_width: 256 })
     == "\t\n{"^".repeat(256)} x"
 }
+
+test "a search's matches in a minified file don't take megabytes to show" {
+  matches = List.filled_by(2_000, index => Span { start: 9 * index + 2, end: 9 * index + 3 })
+  file = File.new("x=f(a,b);".repeat(matches.size), matches)
+  size = marked.render_file(file, style: :carets).size
+  expect size < 1_000_000
+}
