@@ -1,4 +1,5 @@
-import marked { File, Notation, Span, TabWidth }
+import marked { File, Notation, Span, Style, TabWidth }
+import random
 
 test "a fixture in the renderer's own spelling is written back as it was" {
   source = each(
@@ -94,4 +95,22 @@ test "a search's matches in a minified file don't take megabytes to show" {
   file = File.new("x=f(a,b);".repeat(matches.size), matches)
   size = marked.render_file(file, style: :carets).size
   expect size < 1_000_000
+}
+
+test "a span adds at most 1 KB, however long its line is" (seed: u64, tab_width: TabWidth) {
+  var rng = random.new(seed), text = ""
+  for _ in 0..=rng.below(3) {
+    text.add(["x", " ", "\t"][rng.below(3)].repeat(1 << rng.below(14)))
+    if rng.below(4) == 0 { text.add("\n") }
+  }
+
+  spans = List.filled_by(rng.below(8), _ => {
+    start = rng.below(text.size)
+    Span { start, end: min(start + (1 << rng.below(14)), text.size), label: "match" }
+  })
+
+  for style in Style.all {
+    size = marked.render_file(File.new(text, spans), Notation { tab_width }, style).size
+    expect size <= text.size + 1_024 * spans.size
+  }
 }
