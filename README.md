@@ -72,7 +72,7 @@ let total = total + 1
 | Call | What it does |
 |-|-|
 | `marked.parse(source)` | Returns a `Fixture`, whose `files` each have a `name`, a `text` and `spans`. Fails with a `ParseError`, which has a line and a column. |
-| `marked.render(fixture)` | Writes the marks back, inline. With `style: :carets`, it uses caret lines wherever those can show all of a line's spans. |
+| `marked.render(fixture)` | Writes the marks back, inline. With `style: :carets`, it uses caret lines wherever those can show all of a line's spans within its first 1,000 columns. |
 | `marked.check(expected, actual)` | Fails with a `Mismatch`, which has both fixtures rendered and prints as a diff. It takes a `style` too. |
 | `marked.parse_file`, `render_file`, `check_file` | The same, for a single `File`. |
 | `File.new(text, spans, name)`, `file.with_spans(spans)` | Make a file from your program's results. They fail if a span doesn't fit the text. |

@@ -11,6 +11,10 @@ import ./names
 
 pub const blanks = ascii_set(" \t")
 
+// Carets are only drawn in this many columns. Each caret line is padded out to its span, so without
+// a limit, the matches in a minified file would take gigabytes.
+const max_drawn_columns = 1_000
+
 // A sign that held one of these could be taken for a part of a caret line or of a mark.
 pub type CommentSign = Text
   where it.bytes.all(c => c > ' ' and c != '^') and not it.contains(marks.sign)
@@ -133,7 +137,7 @@ pub fn find_caret_to_escape(clean: Str, notation: Notation) -> Size? {
 }
 
 // Returns a caret line for each of the spans, which are sorted and begin on this line. Returns none
-// if carets can't point at one of them exactly.
+// if carets can't point at one of them exactly, or it's too far to the right.
 pub fn draw(line: Line, spans: [Span], notation: Notation) -> List<Text>? {
   first = spans.first() else return []
   measured = Columns.new(line.body, notation.tab_width)
@@ -144,6 +148,7 @@ pub fn draw(line: Line, spans: [Span], notation: Notation) -> List<Text>? {
   var drawn = List<Text>()
   for span in spans {
     (from, to) = try measured.columns_of(span.start - line.start, span.end - line.start)
+    if to > max_drawn_columns { return none }
     drawn.push(
       "{lead}{" ".repeat(from - lead_width)}{"^".repeat(to - from)}{spell_label(span.label)}"
     )

@@ -33,6 +33,10 @@ fn main() {
     Span { start: 2, end: 3, label: "label{index}" }
   }))
 
+  round_trip("matches all along one long line", with_spans("  {long_line}", index => {
+    Span { start: 2 * index + 2, end: 2 * index + 3, label: "match" }
+  }))
+
   files = List.filled_by(count, index => File.new(line, [Span { start: 4, end: 9 }], "{index}.rs"))
   round_trip("many files", Fixture.new(files))
 }

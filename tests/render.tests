@@ -114,3 +114,9 @@ test "a span adds at most 1 KB, however long its line is" (seed: u64, tab_width:
     expect size <= text.size + 1_024 * spans.size
   }
 }
+
+test "carets are drawn in the first 1,000 columns, and read in any" {
+  (text, gap) = ("x".repeat(999), " ".repeat(997))
+  expect with_carets("{text}<|a>y<|/>z") == "{text}yz\n//{gap}^ a"
+  expect with_carets("{text}yz\n//{gap}^^ a") == "{text}<|a>yz<|/>"
+}
