@@ -58,6 +58,8 @@ pub fn render(fixture: Fixture, notation: Notation = Notation {}, style: Style =
 
 // Renders a fixture that has just this file.
 pub fn render_file(file: File, notation: Notation = Notation {}, style: Style = :inline) -> Text {
+  claim parse(result, notation) == Fixture.of(file)
+
   render(Fixture.of(file), notation, style)
 }
 
@@ -82,6 +84,11 @@ pub fn check(
 ) fails Mismatch {
   claim succeeds == (expected.files == actual.files)
 
+  // Saving `actual` over the old fixture accepts exactly the actual results.
+  claim if fails Mismatch(mismatch) {
+    parse(mismatch.expected, notation) == expected and parse(mismatch.actual, notation) == actual
+  }
+
   if expected != actual {
     fail Mismatch {
       expected: render(expected, notation, style),
@@ -101,6 +108,11 @@ pub fn check_file(
     == (expected.name == actual.name
       and expected.text == actual.text
       and expected.spans == actual.spans)
+
+  claim if fails Mismatch(mismatch) {
+    parse(mismatch.expected, notation) == Fixture.of(expected)
+      and parse(mismatch.actual, notation) == Fixture.of(actual)
+  }
 
   check(Fixture.of(expected), Fixture.of(actual), notation, style)
 }

@@ -58,6 +58,7 @@ pub fn File.with_spans(self, spans: [Span]) -> File fails InvalidSpan {
 // Returns the text that a span covers.
 pub fn File.text_of(self, span: Span) -> Str {
   require span.fits(@text)
+  claim @text.bytes[..span.start] + result.bytes + @text.bytes[span.end..] == @text
 
   @text[span.start..span.end]
 }

@@ -1,4 +1,4 @@
-import marked { Mismatch }
+import marked { Mismatch, Notation }
 
 test "the way that spans were marked doesn't matter" {
   expected = marked.parse("abcd\n// ^ b\n//^ a\n")
@@ -37,4 +37,12 @@ test "a mismatch prints as a diff in the fixture's notation" {
     +//      ^ unused
 
     """
+}
+
+test "both sides of a mismatch are in the notation and style that were asked for" {
+  notation = Notation { comment: "#", tab_width: 8 }
+  (expected, actual) = ("\txy\n#       ^\n", "\txy\n#       ^^\n")
+  (left, right) = (marked.parse_file(expected, notation), marked.parse_file(actual, notation))
+  expect marked.check_file(left, right, notation, :carets) fails Mismatch { expected, actual }
+  expect marked.render_file(right, notation, :carets) == actual
 }
