@@ -1,7 +1,8 @@
 // Random text seldom looks like a mark, so these tests build theirs from pieces of the notation.
 
 import marked { File, Fixture, Notation, Span, Style }
-import ./author { Length, typed }
+import random
+import ./author { Length, Meant, typed }
 import ./reader
 
 const pieces: List<Text> = [
@@ -90,6 +91,28 @@ test "the plain reader finds the same files in what's rendered" (seed: u64, leng
     source = marked.render(fixture, author.notation, style)
     expect reader.read(source, author.notation) == author.files
   }
+}
+
+// The fixtures above mostly fall back to inline marks, which would hide a fault in drawing carets.
+test "spans on an indented line's characters get carets" (seed: u64) {
+  var rng = random.new(seed)
+  comment = ["//", "#", "", "日"][rng.below(4)]
+  notation = Notation { comment, tab_width: 1 + rng.below(8) }
+  var text = ["", " ", "\t", " \t\t"][rng.below(4)] + "ab"
+  var edges: List<Int> = [text.size]
+  for _ in 0..6 {
+    text.add(["a", " ", "\t", "e\u{301}", "日"][rng.below(5)])
+    edges.push(text.size)
+  }
+
+  spans = List.filled_by(1 + rng.below(3), _ => {
+    to = 1 + rng.below(edges.size - 1)
+    Span { start: edges[rng.below(to)], end: edges[to] }
+  })
+
+  source = marked.render_file(File.new(text, spans), notation, :carets)
+  expect source.starts_with("{text}\n")
+  expect reader.read(source, notation) == [Meant { name: "", text, spans: spans.sorted() }]
 }
 
 // The proofs leave out how text is told from a caret line.
