@@ -9,10 +9,17 @@
 - **Where can a mark be added?** In a content line's text. On a caret line it would have no position
   in the clean text, so it's refused. Inside another mark, it retypes that one: between a label's
   quotes it's part of the label, and between the `<` and the `|` of a sign it leaves them as text,
-  which is how a cursor inside a literal `<|` is written. A range can't cross one that has its label
-  and number, or when either is closed by `<|/>`: the marks are read as nested, or refused.
+  which is how a cursor inside a literal `<|` is written. Refusing that would take a new escape, and
+  so would refusing an invisible character there. A range can't cross one that has its label and
+  number, or when either is closed by `<|/>`: the marks are read as nested, or refused.
 - **What are "the same spans"?** A file's spans are kept sorted, with any duplicates. So the order
   in which a program reports them doesn't matter, but how often it reports one does.
+- **Should `spans_labeled` fail for a label that no span has?** It returns an empty list, so that a
+  test can expect no warnings. But a loop over a mistyped label then checks nothing.
+- **Can a caret line be a block comment?** `Notation` has no closing sign, so with `/*` as the
+  comment sign, `/* ^ a */` has the label `a */`. CSS and HTML fixtures have to leave theirs off.
+- **Should carets that are lined up with unusual spaces be read?** They're refused, since such a line
+  in a saved fixture may be meant as text. Reading them would suit authors who type wide spaces.
 
 ## Rules that must always hold
 1. Every position that I get is in the clean text, and never splits a character.
@@ -22,8 +29,8 @@
    ones.
 5. Whatever begins like a mark or a caret line, and isn't one, is refused with its line and column.
    It never passes for text.
-6. My test never passes by accident: a comparison fails on any difference, and looking up a label
-   that's missing or ambiguous fails too.
+6. My test never passes by accident: a comparison fails on any difference, and asking for the one
+   span or cursor with a label fails if there are none or several.
 
 ## Other rules
 - A blank line is a content line, so carets don't look past it.
@@ -37,7 +44,7 @@
   byte order mark may come before the first, and they're dropped.
 - An invisible character takes no column, so carets can't begin or end a span on one.
 - A closing mark ends the latest open range that has its label and number.
-- A comment sign may be empty, and can't have a space, a `^` or a `<|`. A tab width is 1 to 256.
+- A comment sign may be empty, and can't have a plain space, a `^` or a `<|`. A tab width is 1 to 256.
 - A `ParseError`'s line and column are in the fixture as written, and count characters from 1.
 - The order of files matters to `check`.
 - Rendering writes one style throughout, and doesn't remember how each span was first marked.

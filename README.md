@@ -26,7 +26,8 @@ test "the linter reports what the fixture marks" {
   found = [Span { start: 4, end: 9, label: "unused variable" }]  // Call your linter here.
   actual = expected.with_spans(found)
 
-  marked.check_file(expected, actual)  // If they differ, this fails with both of them rendered.
+  // `stet test` shows where two texts differ, but only the start of a failure from `check_file`.
+  expect marked.render_file(actual) == marked.render_file(expected)
   expect marked.render_file(actual, style: :carets) == source
 }
 ```
@@ -73,18 +74,20 @@ let total = total + 1
 |-|-|
 | `marked.parse(source)` | Returns a `Fixture`, whose `files` each have a `name`, a `text` and `spans`. Fails with a `ParseError`, which has a line and a column. |
 | `marked.render(fixture)` | Writes the marks back, inline. With `style: :carets`, it uses caret lines wherever those can show all of a line's spans within its first 1,000 columns. |
-| `marked.check(expected, actual)` | Fails with a `Mismatch`, which has both fixtures rendered and prints as a diff. It takes a `style` too. |
+| `marked.check(expected, actual)` | Fails with a `Mismatch`, which has both fixtures rendered. `"{mismatch}"` is their diff. It takes a `style` too. |
 | `marked.parse_file`, `render_file`, `check_file` | The same, for a single `File`. |
 | `File.new(text, spans, name)`, `file.with_spans(spans)` | Make a file from your program's results. They fail if a span doesn't fit the text. |
 | `Fixture.new(files)`, `Fixture.of(file)` | Make a fixture. |
 | `file.span(label)`, `file.cursor(label)` | Return the only such span, or the only such cursor's offset, and otherwise fail. A cursor's label is optional. |
-| `file.spans_labeled(label)`, `file.text_of(span)` | Return all of a label's spans, and the text that a span covers. |
+| `file.spans_labeled(label)` | Returns all of a label's spans, which may be none. |
+| `file.text_of(span)` | Returns the text that a span covers. It panics unless `span.fits(file.text)`. |
 | `fixture.file(name)`, `fixture.cursor(label)` | Return a file, and the file and offset of the only such cursor. |
 | `file.position_at(offset, unit)`, `file.offset_at(position, unit)` | Convert to and from a line and a column, both counted from 0, in `:chars` (the default), `:bytes` or `:utf16`. Each call scans from the start of the text. |
 
 ## How sure you can be
 
-The proofs are about calls that return. That no input makes the package panic is only tested.
+The proofs are about calls that return. That nothing panics, apart from `text_of` with a span that
+doesn't fit, is only tested.
 
 **Proved, about files and lookups**
 - Every span of every `File` runs forward, lies in its text and splits no character.
@@ -94,7 +97,7 @@ The proofs are about calls that return. That no input makes the package panic is
 - `check` and `check_file` pass exactly when the names, texts and spans are all the same.
 - `file.span`, `file.cursor` and `fixture.cursor` succeed exactly when there's one match, and return
   it. `spans_labeled` returns just that label's spans, and `fixture.file` finds a file exactly when
-  one has that name.
+  one has that name. `text_of` returns just the span's bytes.
 - `position_at` gives the number of LFs before an offset, and the size of its line up to there, in
   the unit asked for. `offset_at` returns the offset that has a position, or none if no offset does.
 
@@ -118,6 +121,8 @@ The proofs are about calls that return. That no input makes the package panic is
 - The whole round trip isn't proved. `render` parses its own output, and panics unless that gives
   the same files, texts and spans. That it never has to panic is tested, on generated fixtures and
   on every three spans of a short text.
+- The same check covers `render_file` and both sides of a `Mismatch`, in the caller's notation. So
+  files that differ are never rendered alike.
 
 **Only tested**
 - Telling content from caret lines, headers and `<|no newline>`, when reading and when writing.
@@ -126,7 +131,8 @@ The proofs are about calls that return. That no input makes the package panic is
 - That adding a cursor, a range or a caret line to a fixture moves no other mark. NOTES.md says
   where one can't be added.
 - Which problem an error names, and its line and column.
-- The diff, and size: 100,000 spans or files, in fixtures of up to 6 MB.
+- The diff, and size: 100,000 spans or files, in fixtures of up to 6 MB. A span with a short label
+  adds at most 1 KB when it's rendered.
 
 The tests compare the parser with two plain models that share none of its code. An author
 (tests/author.tests) types random fixtures in the whole notation, and knows what each one means. A
