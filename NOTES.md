@@ -1,25 +1,7 @@
 # Notes
 
 ## Open questions about the spec
-- **What do the marks look like?** SPEC.md names the kinds but not their spelling. Every mark here
-  begins with `<|`, so that one escape covers them all.
-- **Which columns do carets count, if the line above has inline marks?** The clean line's, since
-  otherwise adding a cursor would move a caret's span. The carets then look shifted in the fixture,
-  so the renderer never puts both kinds on one line.
-- **Where can a mark be added?** In a content line's text. On a caret line it would have no position
-  in the clean text, so it's refused. Inside another mark, it retypes that one: between a label's
-  quotes it's part of the label, and between the `<` and the `|` of a sign it leaves them as text,
-  which is how a cursor inside a literal `<|` is written. Refusing that would take a new escape, and
-  so would refusing an invisible character there. A range can't cross one that has its label and
-  number, or when either is closed by `<|/>`: the marks are read as nested, or refused.
-- **What are "the same spans"?** A file's spans are kept sorted, with any duplicates. So the order
-  in which a program reports them doesn't matter, but how often it reports one does.
-- **Should `spans_labeled` fail for a label that no span has?** It returns an empty list, so that a
-  test can expect no warnings. But a loop over a mistyped label then checks nothing.
-- **Can a caret line be a block comment?** `Notation` has no closing sign, so with `/*` as the
-  comment sign, `/* ^ a */` has the label `a */`. CSS and HTML fixtures have to leave theirs off.
-- **Should carets that are lined up with unusual spaces be read?** They're refused, since such a line
-  in a saved fixture may be meant as text. Reading them would suit authors who type wide spaces.
+None.
 
 ## Rules that must always hold
 1. Every position that I get is in the clean text, and never splits a character.
@@ -31,8 +13,19 @@
    It never passes for text.
 6. My test never passes by accident: a comparison fails on any difference, and asking for the one
    span or cursor with a label fails if there are none or several.
+7. An updated fixture parses to the same files and texts, with exactly my inputs and the actual
+   results.
+8. If my results haven't changed, an update gives my source back byte for byte, in either style.
+9. In an update, a line that loses no mark and gains none stays byte for byte, unless it would then
+   be misread or refused.
 
 ## Other rules
+- A mark can only be added in a content line's text. Between a label's quotes it's part of the label,
+  and between the `<` and the `|` of a sign it leaves them as text, as an invisible character does.
+- A range can't cross one that has its label and number, or when either is closed by `<|/>`: the
+  marks are read as nested, or refused.
+- The order in which a program reports its spans doesn't matter, but how often it reports one does.
+- A comment sign has no closing sign, so with `/*`, the caret line `/* ^ a */` has the label `a */`.
 - A blank line is a content line, so carets don't look past it.
 - A line is a caret line even if marks, invisible characters or unusual spaces stand before its first
   caret, and is then refused. Only `<|^` makes it text. Such a character can't hide a later run in a
@@ -48,3 +41,22 @@
 - A `ParseError`'s line and column are in the fixture as written, and count characters from 1.
 - The order of files matters to `check`.
 - Rendering writes one style throughout, and doesn't remember how each span was first marked.
+
+### Updates
+- `update` and `compare` fail on the first of these: a source that doesn't parse, a file whose name,
+  place or text differs, and an actual span with an input's label.
+- Where two files' names differ, the error names the source's file, unless the actual results have
+  that one elsewhere and the source lacks theirs. A single file counts as a fixture of one file.
+- Inputs stay as they're spelled, and so do results that match. Of too many duplicates, those that
+  begin first in the source stay. A new duplicate begins after the old ones.
+- A stale run of carets becomes spaces if a later run on its line stays, and otherwise goes with the
+  blanks before it. A caret line with no run left goes whole.
+- A line's new spans get caret lines, below its old ones, only if carets can show them all and the
+  updated line has no inline mark or escape. The first new span decides their indent.
+- A new caret line ends as its content line does. Where that has no ending, and around a new
+  `<|no newline>`, the endings are those that rendering writes.
+- Where old marks at one offset aren't in rendering's order, new ones go where no old one has to change.
+- A new range takes a number only if it crosses one that has its label and no number. It takes the
+  lowest from 2 that its label doesn't have in that file.
+- A `<|/>` that has to gain its label spells it as rendering does.
+- An escape or a `<|no newline>` that's no longer needed stays, as does the emptied line above it.
