@@ -60,10 +60,13 @@ fn is_unseen(c: Char) -> Bool {
 // Returns a text with a plain space for each kind of gap, and without its invisible characters.
 fn as_seen(text: Str) -> Text {
   claim if text.starts_with("^") { result.starts_with("^") }
+  claim if has_caret_after_blank(text) { result.contains(" ^") }
 
   var seen = ""
   for c in text.chars {
     invariant if text.starts_with("^") { (seen.bytes + _rest.bytes).starts_with("^") }
+    invariant if has_caret_after_blank(text) { has_caret_after_blank(seen.bytes + _rest.bytes) }
+    invariant not seen.has('\t')
 
     if not is_unseen(c) {
       seen.push_char(c)
@@ -72,6 +75,7 @@ fn as_seen(text: Str) -> Text {
     }
   }
 
+  proof without_tabs_a_blank_is_a_space(seen)
   seen
 }
 
@@ -111,6 +115,12 @@ pub fn read_label(edit scanner: Scanner) -> Text fails Problem {
     succeeds and result == found.name
   }
 
+  // Without quotes, no word that begins with a caret passes for a part of the label.
+  claim if not written.starts_with(`"`)
+      and (written.starts_with("^") or has_caret_after_blank(written)) {
+    fails :carets_after_label
+  }
+
   if not scanner.eat(`"`) {
     if has_later_carets(scanner.rest) { fail :carets_after_label }
     if scanner.rest.contains(marks.sign) { fail :mark_in_label }
@@ -125,7 +135,7 @@ pub fn read_label(edit scanner: Scanner) -> Text fails Problem {
 
 // In `// ^ a  ^ b`, the author meant two spans, and would silently get one labeled "a  ^ b".
 fn has_later_carets(label: Str) -> Bool {
-  claim if label.starts_with("^") { result }
+  claim if label.starts_with("^") or has_caret_after_blank(label) { result }
 
   seen = as_seen(label)
   seen.starts_with("^") or seen.contains(" ^")
@@ -193,6 +203,19 @@ spec fn is_bare(label: Str) -> Bool {
     and label[label.size - 1] is not ' ' | '\t'
     and not has_later_carets(label)
     and not label.contains(marks.sign)
+}
+
+spec fn has_caret_after_blank(text: [u8]) -> Bool {
+  any at in 1..text.size { text[at] == '^' and text[at - 1] is ' ' | '\t' }
+}
+
+proof fn without_tabs_a_blank_is_a_space(text: [u8]) {
+  require not text.has('\t')
+  claim if has_caret_after_blank(text) { text.contains(" ^") }
+
+  prove every at in 1..text.size {
+    if text[at] == '^' and text[at - 1] == ' ' { appears_at(text, " ^", at - 1) }
+  }
 }
 
 proof fn no_controls_means_no_lf(label: Str) { claim label.has_controls() or not label.has('\n') }
