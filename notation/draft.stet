@@ -12,6 +12,10 @@ import ./marks { Mark }
 import ./open_ranges { OpenRange, OpenRanges }
 import ./progress { OpenMeaning, Progress, Recorded }
 
+// Where a span was written. `at` is the offset in the fixture of its first mark or its run of
+// carets, and `closed_at` is that of its closing mark, if it has one.
+pub data Origin { at: Size, closed_at: Size? = none }
+
 // A mark's position is the size that `text` had when the mark was read. Text is only ever added at
 // the end, so no position has to be adjusted later.
 pub type Draft {
@@ -24,6 +28,10 @@ pub type Draft {
   // That line's columns, once a caret line has needed them.
   line_columns: Columns? = none,
   pub readonly spans: List<Span> = [],
+  // There's one for each of `spans`, in the same order.
+  pub readonly origins: List<Origin> = [],
+  // The offsets in `text` of the carets that were written as `<|^`.
+  pub readonly escaped_carets: List<Size> = [],
   ranges: OpenRanges = OpenRanges.new(),
 }
   claim if @line_columns is some(columns) {
@@ -89,6 +97,7 @@ fn Draft.add_escape_or_mark(edit self, edit scanner: Scanner, at: Size) fails Mi
   if marks.read_escape(edit scanner) is some(literal) {
     prove items.read(written) == items.plain(literal) + items.read(scanner.rest)
     proof progress.bytes_are_added(@progress(), literal, items.read(scanner.rest))
+    if literal == "^" { @escaped_carets.push(@text.size) }
     @text.add(literal)
   } else {
     mark = marks.read(edit scanner) catch problem { fail Mistake { problem, at } }
@@ -115,7 +124,7 @@ fn Draft.add_mark(edit self, mark: Mark, at: Size) fails Mistake {
 
   here = @text.size
   match mark {
-    :cursor(label) => @spans.push(Span { start: here, end: here, label })
+    :cursor(label) => @add_span(Span { start: here, end: here, label }, Origin { at })
     :open(tag) => @ranges.open(OpenRange { tag, start: here, written_at: at })
     :close(tag) => @end_range(@ranges.close(tag), at)
     :close_latest => @end_range(@ranges.close_latest(), at)
@@ -124,7 +133,13 @@ fn Draft.add_mark(edit self, mark: Mark, at: Size) fails Mistake {
 
 fn Draft.end_range(edit self, closed: OpenRange?, at: Size) fails Mistake {
   range = closed else fail Mistake { problem: :unopened_range, at }
-  @spans.push(Span { start: range.start, end: @text.size, label: range.tag.label })
+  span = Span { start: range.start, end: @text.size, label: range.tag.label }
+  @add_span(span, Origin { at: range.written_at, closed_at: at })
+}
+
+fn Draft.add_span(edit self, take span: Span, origin: Origin) {
+  @spans.push(span)
+  @origins.push(origin)
 }
 
 pub fn Draft.add_carets(edit self, carets: CaretLine, tab_width: TabWidth) fails Mistake {
@@ -150,7 +165,8 @@ pub fn Draft.add_carets(edit self, carets: CaretLine, tab_width: TabWidth) fails
     (start, end) = columns.offsets_under(run.from, run.to)
       else fail Mistake { problem: :carets_past_line, at: run.written_at }
 
-    @spans.push(Span { start: line_start + start, end: line_start + end, label: carets.label })
+    span = Span { start: line_start + start, end: line_start + end, label: carets.label }
+    @add_span(span, Origin { at: run.written_at })
   }
 
   @line_columns = columns

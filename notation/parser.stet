@@ -8,29 +8,21 @@ import ./errors { Mistake }
 import ./headers
 import ./lines { Line }
 
+// The lines of one file, below its header.
+pub data Section { header: Line?, body: [Line] }
+
 pub fn parse(source: Str, notation: Notation) -> Fixture fails Mistake {
-  var all = lines.split(source)
-
-  // What follows the fixture's final line ending isn't a line that its author wrote.
-  if all.last() is some(last) and last.body.is_empty() { _ = all.pop() }
-
-  header_lines = all.filter(line => headers.is_header(line.body))
-  if header_lines.is_empty() { return Fixture.of(parse_section("", all, notation)) }
-
-  sections = all.split_where(line => headers.is_header(line.body))
-  if sections[0].first_where(line => not headers.is_padding(line.body)) is some(line) {
-    fail Mistake { problem: :text_before_first_file, at: line.start }
-  }
-
+  all = split_lines(source)
   var files = List<File>(), names = Set<Text>()
-  for index, header in header_lines {
+  for section in split_sections(all) {
+    header = section.header else return Fixture.of(read_section(section, notation).finish(""))
     name = headers.read_name(header.body) catch problem {
       fail Mistake { problem, at: header.start }
     }
 
     if names.has(name) { fail Mistake { problem: :duplicate_file, at: header.start } }
     names.add(name)
-    files.push(parse_section(name, sections[index + 1], notation))
+    files.push(read_section(section, notation).finish(name))
   }
 
   Fixture.new(files) catch _ {
@@ -46,11 +38,34 @@ pub fn parse_file(source: Str, notation: Notation) -> File fails Mistake {
   parse(source, notation).files[0]
 }
 
-fn parse_section(name: Str, section: [Line], notation: Notation) -> File fails Mistake {
+pub fn split_lines(source: Str) -> List<Line> {
+  var all = lines.split(source)
+
+  // What follows the fixture's final line ending isn't a line that its author wrote.
+  if all.last() is some(last) and last.body.is_empty() { _ = all.pop() }
+  all
+}
+
+// A section has no header only if it's the whole fixture.
+pub fn split_sections(all: [Line]) -> List<Section> fails Mistake {
+  header_lines = all.filter(line => headers.is_header(line.body))
+  if header_lines.is_empty() { return [Section { header: none, body: all }] }
+
+  bodies = all.split_where(line => headers.is_header(line.body))
+  if bodies[0].first_where(line => not headers.is_padding(line.body)) is some(line) {
+    fail Mistake { problem: :text_before_first_file, at: line.start }
+  }
+
+  List.filled_by(header_lines.size, index => {
+    Section { header: header_lines[index], body: bodies[index + 1] }
+  })
+}
+
+pub fn read_section(section: Section, notation: Notation) -> Draft fails Mistake {
   var draft = Draft.new()
-  for index, line in section {
+  for index, line in section.body {
     if headers.is_no_newline(line.body) {
-      if index == 0 or index < section.size - 1 {
+      if index == 0 or index < section.body.size - 1 {
         fail Mistake { problem: :misplaced_no_newline, at: line.start }
       }
 
@@ -67,5 +82,5 @@ fn parse_section(name: Str, section: [Line], notation: Notation) -> File fails M
     }
   }
 
-  draft.finish(name)
+  draft
 }
