@@ -28,7 +28,7 @@ pub spec fn recorded(placed: [PlacedMark]) -> Recorded? {
 }
 
 // At one offset, ranges close first and open last, so that neighbors don't seem to overlap.
-type Event = closes | stands | opens
+pub type Event = closes | stands | opens
 
 // Returns the marks in the order that they're written.
 pub fn place(spans: [Span]) -> List<PlacedMark> {
@@ -47,7 +47,36 @@ pub fn place(spans: [Span]) -> List<PlacedMark> {
 
   outer_first = spans.sorted_by(span => (span.start, -span.end))
   tags = choose_tags(outer_first)
+  events = schedule(outer_first)
 
+  // This is all that the rest of the proof needs to know about the tags and the events.
+  prove is_schedule(outer_first, tags, events)
+
+  var placed = List<PlacedMark>(), just_opened: Int? = none
+  spec var open: [Int] = []
+  for step, (offset, event, index) in events {
+    invariant placed.size == step and every k in 0..step { placed[k].offset == events[k].0 }
+
+    // `open` lists the ranges that a reader has open at this point, as indexes in `outer_first`.
+    invariant are_open(open, events, step, outer_first.size)
+    invariant recorded(placed) == some(expected(outer_first, tags, events[..step], open))
+    invariant if just_opened is some(latest) { open.last() == some(latest) }
+
+    mark = choose_mark(event, tags[index], just_opened == index)
+    if event is :opens { just_opened = index } else if event is :closes { just_opened = none }
+    proof one_event(outer_first, tags, events, step, open, mark)
+    spec open = open_after(open, event, index)
+    placed.push(PlacedMark { offset, mark })
+  }
+
+  proof nothing_stays_open(outer_first, tags, events, open)
+  prove is_permutation(outer_first.map(meaning_of), spans.map(meaning_of))
+  placed
+}
+
+// Returns the offset of each mark, what happens there and its span's index, in the order of
+// writing.
+pub fn schedule(outer_first: [Span]) -> List<(Int, Event, Int)> {
   var events = List<(Int, Event, Int)>()
   for index, span in outer_first {
     invariant finished(outer_first, events) == outer_first[..index].map(meaning_of)
@@ -66,37 +95,17 @@ pub fn place(spans: [Span]) -> List<PlacedMark> {
   })
 
   proof sorting_keeps_events(outer_first, unsorted, events)
+  events
+}
 
-  // This is all that the rest of the proof needs to know about the tags and the events.
-  prove is_schedule(outer_first, tags, events)
-
-  // A closing mark names its range, unless no other range's mark has come since that one opened.
-  var placed = List<PlacedMark>(), just_opened: Int? = none
-  spec var open: [Int] = []
-  for step, (offset, event, index) in events {
-    invariant placed.size == step and every k in 0..step { placed[k].offset == events[k].0 }
-
-    // `open` lists the ranges that a reader has open at this point, as indexes in `outer_first`.
-    invariant are_open(open, events, step, outer_first.size)
-    invariant recorded(placed) == some(expected(outer_first, tags, events[..step], open))
-    invariant if just_opened is some(latest) { open.last() == some(latest) }
-
-    mark: Mark = match event {
-      :stands => :cursor(tags[index].label)
-      :opens => :open(tags[index])
-      :closes if just_opened == index => :close_latest
-      :closes => :close(tags[index])
-    }
-
-    if event is :opens { just_opened = index } else if event is :closes { just_opened = none }
-    proof one_event(outer_first, tags, events, step, open, mark)
-    spec open = open_after(open, event, index)
-    placed.push(PlacedMark { offset, mark })
+// A closing mark names its range, unless no other range's mark has come since that one opened.
+pub fn choose_mark(event: Event, tag: Tag, has_just_opened: Bool) -> Mark {
+  match event {
+    :stands => :cursor(tag.label)
+    :opens => :open(tag)
+    :closes if has_just_opened => :close_latest
+    :closes => :close(tag)
   }
-
-  proof nothing_stays_open(outer_first, tags, events, open)
-  prove is_permutation(outer_first.map(meaning_of), spans.map(meaning_of))
-  placed
 }
 
 // What `choose_tags` knows of one label: where its open ranges that have no number end, innermost
