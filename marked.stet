@@ -10,11 +10,13 @@ import diff
 import ./core/files
 import ./core/fixtures
 import ./core/positions
+import ./core/results
 import ./notation/carets
 import ./notation/errors
 import ./notation/parser
 import ./notation/renderer
 import ./notation/columns
+import ./notation/updater
 
 pub type TabWidth = columns.TabWidth
 
@@ -28,6 +30,8 @@ pub type Unit = positions.Unit
 pub type InvalidSpan = files.InvalidSpan
 pub type InvalidFiles = fixtures.InvalidFiles
 pub type LookupError = files.LookupError
+pub type DifferentFile = results.DifferentFile
+pub type NotAResult = results.NotAResult
 pub type Notation = carets.Notation
 pub type Style = renderer.Style
 pub type ParseError = errors.ParseError
@@ -115,4 +119,38 @@ pub fn check_file(
   }
 
   check(Fixture.of(expected), Fixture.of(actual), notation, style)
+}
+
+// Returns the source, edited to hold the actual results in place of its own. `is_result` says which
+// labels are results. Spans with other labels are inputs, and they stay as they were written.
+pub fn update(
+  source: Str,
+  actual: Fixture,
+  is_result: pure fn(Str) -> Bool,
+  notation: Notation = Notation {},
+  style: Style = :inline,
+) -> Text fails ParseError | DifferentFile | NotAResult {
+  expected = parse(source, notation)
+  wanted = results.accept(expected, actual, is_result)
+  if wanted == expected { return source }
+
+  updated = updater.update(source, wanted, notation, style) catch _ {
+    panic("the source has parsed")
+  }
+
+  // As in `render`, a wrong span here would become the expected one.
+  parsed = parse(updated, notation) catch error { panic("an updated fixture is invalid: {error}") }
+  if parsed != wanted { panic("an updated fixture reads back differently") }
+  updated
+}
+
+// Updates a fixture that has just this file.
+pub fn update_file(
+  source: Str,
+  actual: File,
+  is_result: pure fn(Str) -> Bool,
+  notation: Notation = Notation {},
+  style: Style = :inline,
+) -> Text fails ParseError | DifferentFile | NotAResult {
+  update(source, Fixture.of(actual), is_result, notation, style)
 }

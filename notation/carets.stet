@@ -167,6 +167,25 @@ pub fn draw(line: Line, spans: [Span], notation: Notation) -> List<Text>? {
   drawn
 }
 
+// Returns the body of a caret line without the runs that begin at these offsets in the fixture, or
+// none if no run is left. The others stay in their columns.
+pub fn erase(line: Line, stale: Set<Size>, notation: Notation) -> Text? fails Mistake {
+  runs = read(line, notation).runs
+  last_kept = try runs.find_last_where(run => not stale.has(run.written_at))
+  var out = "", done = 0
+  for index, run in runs {
+    (start, size) = (run.written_at - line.start, run.to - run.from)
+    if index <= last_kept {
+      out.add(line.body[done..start])
+      out.add((if stale.has(run.written_at) { " " } else { "^" }).repeat(size))
+    }
+
+    done = start + size
+  }
+
+  out + line.body[done..]
+}
+
 // Returns the comment sign, indented like the line above if that leaves room for the first caret.
 fn choose_lead(above: Str, first_caret: Int, notation: Notation) -> Text? {
   indent = above[..above.skip(0, blanks)]

@@ -31,7 +31,7 @@ pub type Draft {
   // There's one for each of `spans`, in the same order.
   pub readonly origins: List<Origin> = [],
   // The offsets in `text` of the carets that were written as `<|^`.
-  pub readonly escaped_carets: List<Size> = [],
+  pub readonly escaped_carets: List<Int> = [],
   ranges: OpenRanges = OpenRanges.new(),
 }
   claim if @line_columns is some(columns) {

@@ -49,11 +49,19 @@ fn render_section(file: File, notation: Notation, style: Style) -> Text {
 }
 
 // Each span is in one of the two. `caret_lines` has an entry for each line of the text.
-type Layout { inline_spans: List<Span> = [], caret_lines: List<List<Text>> = [] }
+pub data Layout { inline_spans: List<Span> = [], caret_lines: List<List<Text>> = [] }
 
 // Carets count the clean line's columns, so under a line that has inline marks or escapes, they'd
 // seem to point at the wrong text. A line therefore gets carets for all of its spans or for none.
-fn lay_out(spans: [Span], all: [Line], notation: Notation, style: Style) -> Layout {
+// `marked` has the sorted offsets of any marks and escapes that the text has apart from these
+// spans.
+pub fn lay_out(
+  spans: [Span],
+  all: [Line],
+  notation: Notation,
+  style: Style,
+  marked: [Int] = [],
+) -> Layout {
   ends = spans.map(span => span.end).sorted()
   var layout = Layout {}
   for line in all {
@@ -63,7 +71,8 @@ fn lay_out(spans: [Span], all: [Line], notation: Notation, style: Style) -> Layo
     closes_earlier_span = on_line(ends, line, end => end).size > starting.size
     needs_escape =
       line.body.contains(marks.sign) or carets.looks_like_caret_line(line.body, notation)
-    may_draw = style is :carets and not closes_earlier_span and not needs_escape
+    is_marked = not on_line(marked, line, offset => offset).is_empty()
+    may_draw = style is :carets and not (closes_earlier_span or needs_escape or is_marked)
 
     drawn = if may_draw { carets.draw(line, starting, notation) } else { none }
     if drawn is none { layout.inline_spans.extend(starting) }
@@ -74,7 +83,7 @@ fn lay_out(spans: [Span], all: [Line], notation: Notation, style: Style) -> Layo
 }
 
 // Returns the items that are on a line, from a list that's sorted by offset.
-fn on_line<T>(items: [T], line: Line, offset_of: fn(T) -> Int) -> [T] {
+pub fn on_line<T>(items: [T], line: Line, offset_of: fn(T) -> Int) -> [T] {
   from = items.partition_point(item => offset_of(item) < line.start)
   to = items.partition_point(item => offset_of(item) <= line.last_offset())
   items[from..to]

@@ -1,0 +1,187 @@
+// Edits a fixture's source so that it marks other spans, and keeps all else as its author wrote it.
+
+import ../core/files { File, Span }
+import ../core/fixtures { Fixture }
+import ./carets { Notation }
+import ./draft { Draft }
+import ./errors { Mistake }
+import ./headers
+import ./lines { Line }
+import ./marks
+import ./parser { Section }
+import ./renderer { Style, on_line }
+import ./weaving { InlineSpan, SpelledMark }
+
+// `wanted` has to have the source's own files and texts.
+pub fn update(source: Str, wanted: Fixture, notation: Notation, style: Style) -> Text
+    fails Mistake {
+  all = parser.split_lines(source)
+  sections = parser.split_sections(all)
+  var out: Text = source[..sections[0].header?.start else 0]
+  for index, section in sections {
+    is_last = index == sections.size - 1
+    out.add(update_section(source, section, wanted.files[index], is_last, notation, style))
+  }
+
+  out
+}
+
+fn update_section(
+  source: Str,
+  section: Section,
+  wanted: File,
+  is_last: Bool,
+  notation: Notation,
+  style: Style,
+) -> Text fails Mistake {
+  clean_lines = lines.split(wanted.text)
+  found = parser.read_section(section, notation)
+  changes = find_changes(source, found, wanted.spans)
+  layout =
+    renderer.lay_out(changes.added, clean_lines, notation, style, inline_offsets(changes, found))
+  spelled = weaving.weave(
+    source,
+    changes.kept_inline + layout.inline_spans.map(span => InlineSpan { span, origin: none }),
+  )
+
+  blocks = split_blocks(section, notation)
+  var out = if section.header is some(header) { header.body + header.ending } else { "" }
+  for index, line in clean_lines {
+    content = write_content(
+      line,
+      on_line(spelled, line, mark => mark.offset),
+      on_line(found.escaped_carets, line, offset => offset),
+      notation,
+    )
+
+    if blocks.get(index) is some(block) {
+      out.add(block.rewrite(line, content, changes.stale, layout.caret_lines[index], notation))
+    } else if not content.is_empty() {
+      // The source has no line for the empty one that follows the text's last line ending.
+      end_line(edit out, "\n")
+      out.add(content)
+      if not is_last { out.add("\n{headers.no_newline}\n") }
+    }
+  }
+
+  if section.body.last() is some(last) and headers.is_no_newline(last.body) {
+    out.add(last.body + last.ending)
+  }
+
+  out
+}
+
+// `stale` has the offset in the source where each span that has to go begins.
+type Changes {
+  kept_inline: List<InlineSpan> = [],
+  stale: Set<Size> = Set(),
+  added: List<Span> = [],
+}
+
+// Of too many duplicates, those that begin first in the source stay.
+fn find_changes(source: Str, found: Draft, wanted: [Span]) -> Changes {
+  var unmatched = Map<Span, Int>(), changes = Changes {}
+  for span in wanted { unmatched.increment(span) }
+
+  indexes = List.filled_by(found.spans.size, index => index)
+  for index in indexes.sorted_by(index => found.origins[index].at) {
+    (span, origin) = (found.spans[index], found.origins[index])
+    if not take_one(edit unmatched, span) {
+      changes.stale.add(origin.at)
+    } else if source[origin.at] != '^' {
+      changes.kept_inline.push(InlineSpan { span, origin })
+    }
+  }
+
+  changes.added = wanted.filter(span => take_one(edit unmatched, span))
+  changes
+}
+
+fn take_one(edit counts: Map<Span, Int>, span: Span) -> Bool {
+  edit count = counts.get(span) else return false
+  if count == 0 { return false }
+  count -= 1
+  true
+}
+
+// Returns the offsets in the clean text of the old marks and escaped carets that stay, in order.
+fn inline_offsets(changes: Changes, found: Draft) -> List<Int> {
+  ends = changes.kept_inline.flat_map(kept => [kept.span.start, kept.span.end])
+  (ends + found.escaped_carets).sorted()
+}
+
+// A content line of the source, and the caret lines that point at it.
+type Block { content: Line, caret_lines: List<Line> = [] }
+
+fn split_blocks(section: Section, notation: Notation) -> List<Block> {
+  var blocks = List<Block>()
+  for line in section.body {
+    if carets.is_caret_line(line.body, notation) {
+      blocks[blocks.size - 1].caret_lines.push(line)
+    } else if not headers.is_no_newline(line.body) {
+      blocks.push(Block { content: line })
+    }
+  }
+
+  blocks
+}
+
+// Returns the new content, what's left of the old caret lines, and then those that were drawn.
+fn Block.rewrite(
+  self,
+  clean: Line,
+  content: Str,
+  stale: Set<Size>,
+  drawn: [Text],
+  notation: Notation,
+) -> Text {
+  // A text's last line has no ending, but in the source it may have one that the parser takes off.
+  taken_off = if clean.ending.is_empty() { @content.ending } else { "" }
+  usual_ending = clean.ending + taken_off
+
+  kept = @caret_lines.filter_map(line => (try carets.erase(line, stale, notation), line.ending))
+  var out: Text = content, held_ending = taken_off
+  for (body, ending) in kept + drawn.map(body => (body, usual_ending[..])) {
+    out.add(held_ending)
+    end_line(edit out, usual_ending)
+    out.add(body)
+    held_ending = ending
+  }
+
+  // If the source stopped without a line ending, it still has to, or its text would gain one.
+  if not (@caret_lines.last() else @content).ending.is_empty() { out.add(held_ending) }
+  out
+}
+
+// Ends the last line if it has no ending, so that another can follow it.
+fn end_line(edit out: Text, usual_ending: Str) {
+  if out.is_empty() or out.ends_with("\n") { return }
+  out.add(if usual_ending == "\r\n" { usual_ending } else { lines.ending_after(out) })
+}
+
+// Returns a clean line with its marks and its ending. A sign has only one spelling in text, so a
+// line that has its old marks and escaped carets comes out as it was written.
+fn write_content(line: Line, spelled: [SpelledMark], escaped: [Int], notation: Notation) -> Text {
+  content = insert_marks(line, spelled, escaped)
+
+  // A new mark may have split an escaped sign, which was all that made this line text.
+  if carets.find_caret_to_escape(marks.text_before_escape(content), notation) is some(at) {
+    return insert_marks(line, spelled, [line.start + at] + escaped)
+  }
+
+  content
+}
+
+fn insert_marks(line: Line, spelled: [SpelledMark], escaped: [Int]) -> Text {
+  // A caret's escape is a sign just before it, and so after any marks that are there.
+  escapes = escaped.map(offset => SpelledMark { offset, spelling: marks.sign })
+  text = line.body + line.ending
+  var out = "", written = 0
+  for SpelledMark { offset, spelling } in (spelled + escapes).sorted_by(mark => mark.offset) {
+    out.add(marks.escape(text[written..offset - line.start]))
+    out.add(spelling)
+    written = offset - line.start
+  }
+
+  out + marks.escape(text[written..])
+}

@@ -1,0 +1,137 @@
+import marked { File, Fixture, Notation, Span, Style }
+
+fn is_result(label: Str) -> Bool { label != "" and label != "def" }
+
+// The source's files, with these results in the first and none in the others.
+fn actual(source: Str, results: [(Int, Int, Str)], notation: Notation = Notation {}) -> Fixture {
+  var files = marked.parse(source, notation).files.map(file => file.with_spans([]))
+  files[0] = files[0].with_spans(results.map(((start, end, label)) => Span { start, end, label }))
+  Fixture.new(files)
+}
+
+fn updated(source: Str, results: [(Int, Int, Str)], style: Style = :carets) -> Text {
+  marked.update(source, actual(source, results), is_result, style: style)
+}
+
+const top = "let <|\"def\">x<|/def> = <|>y\nlet a = a + b\n"
+const sample = "{top}//  ^   ^   dup\n"
+
+test "the same results give the source back" {
+  expect updated(sample, [(18, 19, "dup"), (14, 15, "dup")], each(Style.all)) == sample
+}
+
+test "a stale run goes with the blanks before it, or becomes spaces if a later one stays" {
+  expect updated(sample, [(14, 15, "dup")]) == "{top}//  ^   dup\n"
+  expect updated(sample, []) == top
+  expect updated("abcdefghijklm\n//^\t^^ ^\t^ \"r\" \n", [(4, 6, "r")], each(Style.all))
+    == "abcdefghijklm\n// \t^^ \"r\" \n"
+}
+
+test "new spans get caret lines below the old ones, in order" {
+  expect updated(sample, [(22, 23, "b"), (18, 19, "dup"), (14, 15, "a")])
+    == "{top}//      ^   dup\n//  ^ a\n//          ^ b\n"
+}
+
+test "new spans go inline beside an inline mark, or where carets can't show them" {
+  expect updated(sample, [(18, 19, "dup"), (14, 15, "dup"), (8, 9, "unknown"), (10, 13, "kw")])
+    == """
+      let <|"def">x<|/def> = <|><|unknown>y<|/>
+      <|kw>let<|/> a = a + b
+      //  ^   ^   dup
+
+      """
+}
+
+test "carets are drawn only if the updated line has no inline mark or escape" {
+  (source, expected) = each(
+    ("<|old>ab<|/>cd", "abcd\n//^ r"),
+    ("abc<|^", "ab<|r>c<|/><|^"),
+    ("abc<||", "ab<|r>c<|/><||"),
+    ("abc<<|old|>|", "ab<|r>c<|/><||"),
+    ("abc\r<|>\n", "ab<|r>c<|/>\r<|>\n"),
+    ("abc\r<|old|>\n", "abc\r\n//^ r\r\n"),
+    ("abc\n<|>", "abc\n//^ r\n<|>"),
+  )
+
+  expect updated(source, [(2, 3, "r")]) == expected
+}
+
+test "a longer range only keeps carets off the lines where it begins and ends" {
+  expect updated("<|def>\nabc\n<|/>", [(3, 4, "r")]) == "<|def>\nabc\n//^ r\n<|/>"
+  expect updated("<|def>\n<|/>abc", [(3, 4, "r")]) == "<|def>\n<|/>ab<|r>c<|/>"
+  expect updated("\nabc", [(0, 1, "r"), (3, 4, "r")]) == "<|r>\n<|/>ab<|r>c<|/>"
+}
+
+test "only new spans have to be in the first 1,000 columns" {
+  (text, gap) = ("x".repeat(999), " ".repeat(997))
+  results: List<(Int, Int, Str)> = [(999, 1_000, "r"), (1_000, 1_001, "r")]
+  expect updated("{text}yz\n", results) == "{text}<|r>y<|/><|r>z<|/>\n"
+  expect updated("{text}yz\n//{gap} ^ r\n", results) == "{text}yz\n//{gap} ^ r\n//{gap}^ r\n"
+}
+
+test "a new range may cross an old one" {
+  expect updated("<|def>ab<|/>c", [(1, 3, "r")]) == "<|def>a<|r>b<|/def>c<|/r>"
+  expect updated("<|r>ab<|/r>c", [(0, 2, "r"), (1, 3, "r")]) == "<|r>a<|r#2>b<|/r>c<|/r#2>"
+}
+
+test "an escape comes or goes only where it has to" {
+  expect updated("a <<|r|>| b", []) == "a <|| b"
+  expect updated("a <|| b", [(3, 3, "r")]) == "a <<|r|>| b"
+  expect updated("a<|old|><|^^<|^", [(3, 3, "r")]) == "a<|^^<|r|><|^"
+}
+
+test "a caret gains an escape if a new mark splits the one that made its line text" {
+  notation = Notation { comment: "<\u{200b}|" }
+  found = actual("<|| ^", [(1, 1, "r")], notation)
+  expect marked.update("<|| ^", found, is_result, notation) == "<<|r|>| <|^"
+}
+
+test "a line keeps its ending, or its lack of one" {
+  (source, style, expected) = each(
+    ("let a\r\n", Style.carets, "let a\r\n//  ^ r\r\n"),
+    ("let a", :carets, "let a\n//  ^ r"),
+    ("let a", :inline, "let <|r>a<|/>"),
+    ("let a\r", :carets, "let a\r\r\n//  ^ r"),
+    ("let a\n//^", :carets, "let a\n//^\n//  ^ r"),
+    ("let a\r\n//^", :carets, "let a\r\n//^\r\n//  ^ r"),
+    ("let a\n//^\r\n", :carets, "let a\n//^\r\n//  ^ r\n"),
+    ("let a\r\n <|no newline>", :carets, "let a\r\n//  ^ r\r\n <|no newline>"),
+  )
+
+  expect updated(source, [(4, 5, "r")], style) == expected
+  expect updated(expected, [], style) == source
+}
+
+test "a label that ends with a CR keeps it when its line gains an ending" {
+  expect updated("abc\n//^ a\r", [(2, 3, "a\r"), (2, 3, "r")]) == "abc\n//^ a\r\r\n//^ r"
+}
+
+test "a cursor after a text's last line ending gets a line" {
+  expect updated("", [(0, 0, "r")]) == "<|r|>"
+  expect updated("<|file a>", [(0, 0, "r")]) == "<|file a>\n<|r|>"
+  expect updated("abc\n//^\n", [(4, 4, "r")]) == "abc\n//^\n<|r|>"
+
+  with_cursor = "<|file a>\nx\n<|r|>\n<|no newline>\n<|file b>"
+  expect updated("<|file a>\nx\n<|file b>", [(2, 2, "r")]) == with_cursor
+  expect updated(with_cursor, []) == "<|file a>\nx\n\n<|no newline>\n<|file b>"
+}
+
+test "of too many duplicates, those that begin first stay" {
+  source = "let <|r>a<|/>\n//  ^ r\n"
+  expect updated(source, [(4, 5, "r")]) == "let <|r>a<|/>\n"
+  expect updated(source, [(4, 5, "r"), (4, 5, "r")]) == source
+  expect updated(`<|"r"><|r>a<|/><|/r>`, [(0, 1, "r")]) == `<|"r">a<|/r>`
+}
+
+const two_files = "\n<|file \"a\">\nlet a\n<|file b>\nlet <|r>b<|/>\n"
+
+test "headers stay, with whatever precedes the first" {
+  expect updated(two_files, [(4, 5, "r")]) == "\n<|file \"a\">\nlet a\n//  ^ r\n<|file b>\nlet b\n"
+}
+
+test "a single file is updated in the notation and style that were asked for" {
+  file = File.new("\txy\n", [Span { start: 1, end: 2, label: "r" }])
+  notation = Notation { comment: "#", tab_width: 8 }
+  expect marked.update_file("\txy\n", file, is_result, notation, :carets) == "\txy\n#       ^ r\n"
+  expect marked.update_file("\txy\n", file, is_result) == "\t<|r>x<|/>y\n"
+}
