@@ -67,7 +67,7 @@ pub fn render_file(file: File, notation: Notation = Notation {}, style: Style = 
   render(Fixture.of(file), notation, style)
 }
 
-// Two fixtures that differ, both rendered. To accept the actual one, save it over the old fixture.
+// The sources of two fixtures that differ. To accept the actual one, save it over the old fixture.
 pub data Mismatch { expected: Text, actual: Text }
 
 // Returns the hunks of a unified diff, from the expected fixture to the actual one.
@@ -153,4 +153,28 @@ pub fn update_file(
   style: Style = :inline,
 ) -> Text fails ParseError | DifferentFile | NotAResult {
   update(source, Fixture.of(actual), is_result, notation, style)
+}
+
+// Fails unless the source's results are the actual ones. A mismatch has the source and its
+// `update`.
+pub fn compare(
+  source: Str,
+  actual: Fixture,
+  is_result: pure fn(Str) -> Bool,
+  notation: Notation = Notation {},
+  style: Style = :inline,
+) fails ParseError | DifferentFile | NotAResult | Mismatch {
+  updated = update(source, actual, is_result, notation, style)
+  if updated != source { fail Mismatch { expected: source, actual: updated } }
+}
+
+// Compares with a fixture that has just this file.
+pub fn compare_file(
+  source: Str,
+  actual: File,
+  is_result: pure fn(Str) -> Bool,
+  notation: Notation = Notation {},
+  style: Style = :inline,
+) fails ParseError | DifferentFile | NotAResult | Mismatch {
+  compare(source, Fixture.of(actual), is_result, notation, style)
 }
