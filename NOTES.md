@@ -48,7 +48,7 @@ None.
 - Where two files' names differ, the error names the source's file, unless the actual results have
   that one elsewhere and the source lacks theirs. A single file counts as a fixture of one file.
 - Inputs stay as they're spelled, and so do results that match. Of too many duplicates, those that
-  begin first in the source stay. A new duplicate begins after the old ones.
+  begin first in the source stay. A new inline duplicate begins after any old inline one.
 - A stale run of carets becomes spaces if a later run on its line stays, and otherwise goes with the
   blanks before it. A caret line with no run left goes whole.
 - A line's new spans get caret lines, below its old ones, only if carets can show them all and the

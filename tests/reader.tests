@@ -47,6 +47,32 @@ pub fn read(source: Str, notation: Notation) -> List<Meant> fails Refusal {
   files
 }
 
+// Returns the lines of each file as they're written, with each content line joined to its caret
+// lines. A file's first item is its header, and what comes before the first header is a file too.
+pub fn blocks(source: Str, notation: Notation) -> List<List<Text>> {
+  var files: List<List<Text>> = [[""]]
+  for whole in source.split_inclusive('\n') {
+    line = Line { number: 0, body: whole, ending: "" }
+    if line.is_header() { files.push([]) }
+    edit file = files[files.size - 1]
+    if is_caret_line(line, notation) { file[file.size - 1].add(whole) } else { file.push(whole) }
+  }
+
+  files
+}
+
+// Cuts a text into marks, escapes and characters, each as it's written.
+pub fn spellings(text: Str) -> List<Text> {
+  var rest = text, found = List<Text>()
+  while not rest.is_empty() {
+    before = rest
+    _ = eat_token(edit rest)
+    found.push(before[..before.size - rest.size])
+  }
+
+  found
+}
+
 data Tag { label: Text, number: u64? }
 data Open { tag: Tag, start: Int, unclosed: Refusal }
 

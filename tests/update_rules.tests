@@ -1,0 +1,174 @@
+// Tries the rules for updates on random fixtures, and judges them with the plain reader.
+
+import marked { File, Fixture, Notation, Span, Style }
+import random
+import ./author { Length, Meant, typed }
+import ./reader
+
+// Of the author's labels, that leaves two for inputs and three for results.
+fn is_result(label: Str) -> Bool { label != "" and label != "blü/e^" }
+
+fn updated(source: Str, wanted: [Meant], notation: Notation, style: Style) -> Text {
+  files = wanted.map(file => {
+    File.new(file.text, file.spans.filter(span => is_result(span.label)), file.name)
+  })
+
+  marked.update(source, Fixture.new(files), is_result, notation, style)
+}
+
+fn boundaries(text: Str) -> List<Int> {
+  List.filled_by(text.size + 1, at => at).filter(at => text.is_boundary(at))
+}
+
+// Some are short enough for carets, and some begin and end where the file's own spans do.
+fn draw_results(edit rng: random.Rng, file: Meant) -> List<Span> {
+  anywhere = boundaries(file.text)
+  at_marks =
+    anywhere.filter(at => at == 0 or file.spans.any(span => at == span.start or at == span.end))
+  List.filled_by(rng.below(6), _ => {
+    offsets = if rng.below(2) == 0 { anywhere } else { at_marks }
+    from = rng.below(offsets.size)
+    to = from + rng.below(min(offsets.size - from, [4, 100][rng.below(2)]))
+    Span {
+      start: offsets[from],
+      end: offsets[to],
+      label: ["red", "red", "two words", "a"][rng.below(4)],
+    }
+  })
+}
+
+// Drops some results, and adds others.
+fn changed(seed: u64, files: [Meant]) -> List<Meant> {
+  var rng = random.new(seed)
+  files.map(file => {
+    kept = file.spans.filter(span => not is_result(span.label) or rng.below(4) > 0)
+    Meant { ..file, spans: (kept + draw_results(edit rng, file)).sorted() }
+  })
+}
+
+test "an update has the same texts and inputs, and the actual results" (seed: u64, length: Length) {
+  author = typed(seed, length)
+  wanted = changed(seed, author.files)
+  for style in Style.all {
+    expect updated(author.source, author.files, author.notation, style) == author.source
+    source = updated(author.source, wanted, author.notation, style)
+    expect reader.read(source, author.notation) == wanted
+  }
+}
+
+fn crosses(a: Span, b: Span) -> Bool {
+  a.start < b.start < a.end < b.end or b.start < a.start < b.end < a.end
+}
+
+test "a line that loses no mark and gains none stays" (seed: u64, length: Length, style: Style) {
+  author = typed(seed, length)
+  wanted = changed(seed, author.files)
+  source = updated(author.source, wanted, author.notation, style)
+  before = reader.blocks(author.source, author.notation)
+  after = reader.blocks(source, author.notation)
+  for index, file in author.files {
+    (was, now) = (before.last_items(wanted.size)[index], after.last_items(wanted.size)[index])
+    expect now[0] == was[0]
+
+    spans = wanted[index].spans
+    differing = (file.spans + spans).filter(
+      span => file.spans.count(it => it == span) != spans.count(it => it == span)
+    )
+    crossed = file.spans.filter(span => differing.any(other => crosses(span, other)))
+    for line, block in was[1..] {
+      if differing.any(span => is_on(line, file, span.start) or is_on(line, file, span.end)) {
+        continue
+      }
+
+      if crossed.any(span => is_on(line, file, span.end)) {
+        expect only_names_closing_marks(block, now[line + 1])
+      } else {
+        expect now[line + 1] == block
+      }
+    }
+  }
+}
+
+fn is_on(line: Int, file: Meant, offset: Int) -> Bool { file.text[..offset].count("\n") == line }
+
+fn only_names_closing_marks(before: Str, after: Str) -> Bool {
+  (was, now) = (reader.spellings(before), reader.spellings(after))
+  was.size == now.size and every i in 0..was.size {
+    now[i] == was[i] or was[i] == "<|/>" and now[i].starts_with("<|/")
+  }
+}
+
+// This leaves out the results that can leave a trace: one that crosses an old range, one that may
+// outlive its duplicate, and one that may need a line of its own.
+test "results that are added and taken out leave no trace" (
+  seed: u64,
+  length: Length,
+  style: Style,
+) {
+  var rng = random.new(seed)
+  author = typed(seed, length)
+  with_more = author.files.map(file => {
+    added = draw_results(edit rng, file).filter(span => {
+      span.end < file.text.size
+        and not file.spans.any(other => other == span or crosses(span, other))
+    })
+
+    Meant { ..file, spans: file.spans + added }
+  })
+
+  source = updated(author.source, with_more, author.notation, style)
+  expect updated(source, author.files, author.notation, style) == author.source
+}
+
+test "a source without marks is updated as it's rendered" (
+  seed: u64,
+  length: Length,
+  style: Style,
+) {
+  author = typed(seed, length)
+  actual = marked.parse(author.source, author.notation)
+  bare = marked.render(Fixture.new(actual.files.map(file => file.with_spans([]))), author.notation)
+  expect marked.update(bare, actual, _ => true, author.notation, style)
+    == marked.render(actual, author.notation, style)
+}
+
+const pieces: List<Text> = [
+  "abc",
+  "<",
+  "|",
+  "^",
+  "//",
+  " ",
+  "\r",
+  "\n",
+  "\r\n",
+  "\u{feff}",
+  "<||",
+  "<|^",
+  "file a>",
+  "<|>",
+  "<|red|>",
+  "<|red>",
+  "<|/>",
+  "\n//^",
+  "\n//^ red",
+  "\n<|no newline>",
+  "<|file a>",
+  "\n<|file b>",
+]
+
+// The author's fixtures have no lone CRs, and no marks inside a sign or a line ending.
+test "every short jumble that parses can be updated" {
+  set_time_limit(120s)
+  notation = Notation {}
+  for seed in 0..pieces.size.pow(3) {
+    jumble = [0, 1, 2].map(place => pieces[seed / pieces.size.pow(place) % pieces.size]).join("")
+    for source in [jumble, "abc{jumble}", "<|file a>\nabc{jumble}\n<|file c>"] {
+      files = reader.read(source, notation) catch _ { continue }
+      wanted = changed(u64(seed), files)
+      for style in Style.all {
+        expect reader.read(updated(source, wanted, notation, style), notation) == wanted
+      }
+    }
+  }
+}
