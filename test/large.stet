@@ -1,5 +1,5 @@
-// Round-trips fixtures far larger than anyone would write, in the shapes that would show up a
-// quadratic parser or renderer.
+// Round-trips and updates fixtures far larger than anyone would write, in the shapes that would
+// show up a quadratic parser, renderer or updater.
 
 import marked { File, Fixture, Span, Style }
 
@@ -14,29 +14,63 @@ fn round_trip(shape: Str, fixture: Fixture) {
   }
 }
 
+fn update(job: Str, source: Str, actual: Fixture, style: Style) {
+  started = Clock.monotonic()
+  updated = marked.update(source, actual, _ => true, style: style)
+  elapsed = Clock.monotonic() - started
+  Console.print("{job}, {style.name}: updated in {elapsed}")
+  if elapsed > 10s { panic("an update should take seconds at most") }
+  marked.check(actual, marked.parse(updated))
+}
+
+fn try_shape(shape: Str, fixture: Fixture) {
+  round_trip(shape, fixture)
+  replaced = each_file(fixture, spans => spans.map(span => Span { ..span, label: "new" }))
+  doubled =
+    each_file(fixture, spans => spans + spans.map(span => Span { ..span, end: span.end + 1 }))
+  for style in Style.all {
+    source = marked.render(fixture, style: style)
+    update("{shape}, all replaced", source, replaced, style)
+    update("{shape}, as many added", source, doubled, style)
+  }
+}
+
+fn each_file(fixture: Fixture, change: fn([Span]) -> List<Span>) -> Fixture {
+  Fixture.new(fixture.files.map(file => file.with_spans(change(file.spans))))
+}
+
 fn with_spans(text: Str, span_at: fn(Int) -> Span) -> Fixture {
   Fixture.of(File.new(text, List.filled_by(count, span_at)))
 }
 
 fn main() {
   line = "let value = compute(first, second)\n"
-  round_trip("a span on each line", with_spans(line.repeat(count), index => {
+  try_shape("a span on each line", with_spans(line.repeat(count), index => {
     Span { start: index * line.size + 4, end: index * line.size + 9, label: "unused" }
   }))
 
   long_line = "x".repeat(2 * count)
-  round_trip("ranges that all overlap", with_spans(long_line, index => {
+  try_shape("ranges that all overlap", with_spans(long_line, index => {
     Span { start: index, end: index + count, label: "match" }
   }))
 
-  round_trip("a stack under one long line", with_spans(long_line, index => {
+  try_shape("a stack under one long line", with_spans(long_line, index => {
     Span { start: 2, end: 3, label: "label{index}" }
   }))
 
-  round_trip("matches all along one long line", with_spans("  {long_line}", index => {
+  try_shape("matches all along one long line", with_spans("  {long_line}", index => {
     Span { start: 2 * index + 2, end: 2 * index + 3, label: "match" }
   }))
 
   files = List.filled_by(count, index => File.new(line, [Span { start: 4, end: 9 }], "{index}.rs"))
-  round_trip("many files", Fixture.new(files))
+  try_shape("many files", Fixture.new(files))
+
+  try_shape("duplicate cursors", with_spans(line, _ => Span { start: 4, end: 4, label: "here" }))
+
+  runs = "{long_line}{long_line}  \n//{"^ ".repeat(2 * count)}run\n"
+  every_other = with_spans(marked.parse_file(runs).text, index => {
+    Span { start: 4 * index + 2, end: 4 * index + 3, label: "run" }
+  })
+
+  update("half of one caret line's runs", runs, every_other, :carets)
 }
