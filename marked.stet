@@ -130,6 +130,22 @@ pub fn update(
   notation: Notation = Notation {},
   style: Style = :inline,
 ) -> Text fails ParseError | DifferentFile | NotAResult {
+  // It fails for the first of the three reasons that applies, and for no other.
+  claim (fails ParseError) == (parse(source, notation) fails)
+  claim if parse(source, notation) succeeds {
+    (fails DifferentFile)
+        == not results.have_same_texts(parse(source, notation).files, actual.files)
+      and succeeds == results.can_accept(parse(source, notation), actual, is_result)
+  }
+
+  claim if succeeds {
+    results.is_accepted(parse(result, notation), parse(source, notation), actual, is_result)
+  }
+
+  claim if succeeds {
+    (result == source) == results.have_same_results(parse(source, notation), actual, is_result)
+  }
+
   expected = parse(source, notation)
   wanted = results.accept(expected, actual, is_result)
   if wanted == expected { return source }
@@ -152,11 +168,24 @@ pub fn update_file(
   notation: Notation = Notation {},
   style: Style = :inline,
 ) -> Text fails ParseError | DifferentFile | NotAResult {
+  spec fixture = Fixture.of(actual)
+
+  claim succeeds
+    == (parse(source, notation) succeeds
+      and results.can_accept(parse(source, notation), fixture, is_result))
+
+  claim if succeeds {
+    results.is_accepted(parse(result, notation), parse(source, notation), fixture, is_result)
+  }
+
+  claim if succeeds {
+    (result == source) == results.have_same_results(parse(source, notation), fixture, is_result)
+  }
+
   update(source, Fixture.of(actual), is_result, notation, style)
 }
 
-// Fails unless the source's results are the actual ones. A mismatch has the source and its
-// `update`.
+// Fails unless the source's results are the actual ones. A mismatch has the source and its update.
 pub fn compare(
   source: Str,
   actual: Fixture,
@@ -164,6 +193,16 @@ pub fn compare(
   notation: Notation = Notation {},
   style: Style = :inline,
 ) fails ParseError | DifferentFile | NotAResult | Mismatch {
+  claim succeeds
+    == (parse(source, notation) succeeds
+      and results.can_accept(parse(source, notation), actual, is_result)
+      and results.have_same_results(parse(source, notation), actual, is_result))
+
+  claim if fails Mismatch(mismatch) {
+    mismatch.expected == source
+      and mismatch.actual == update(source, actual, is_result, notation, style)
+  }
+
   updated = update(source, actual, is_result, notation, style)
   if updated != source { fail Mismatch { expected: source, actual: updated } }
 }
@@ -176,5 +215,10 @@ pub fn compare_file(
   notation: Notation = Notation {},
   style: Style = :inline,
 ) fails ParseError | DifferentFile | NotAResult | Mismatch {
+  claim succeeds
+    == (parse(source, notation) succeeds
+      and results.can_accept(parse(source, notation), Fixture.of(actual), is_result)
+      and results.have_same_results(parse(source, notation), Fixture.of(actual), is_result))
+
   compare(source, Fixture.of(actual), is_result, notation, style)
 }

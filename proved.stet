@@ -1,8 +1,10 @@
-// Each function here writes one part of a fixture and reads it back, by the calls that `render` and
-// `parse` make. Its claim proves that this works for every input.
+// Each function here writes one part of a fixture and reads it back, by the calls that `render`,
+// `update` and `parse` make. Its claim proves that this works for every input.
 
 import scan
 import ./core/files { File }
+import ./core/fixtures { Fixture }
+import ./marked
 import ./notation/carets { Notation }
 import ./notation/draft { Draft }
 import ./notation/headers
@@ -11,7 +13,7 @@ import ./notation/marks { Mark }
 import ./notation/names
 import ./notation/placing
 import ./notation/progress
-import ./notation/renderer
+import ./notation/renderer { Style }
 
 // A label or a file name, whatever it holds, before any of the characters that can follow one.
 pub fn name_reads_back(name: Str, rest: Str) -> Bool {
@@ -82,4 +84,40 @@ pub fn caret_label_reads_back(label: Str) -> Bool {
   not spelled.has('\n')
     and not scanner.rest.starts_with("^")
     and carets.read_label(edit scanner) == label
+}
+
+// A saved update passes the next comparison. The claims of these calls are only proved for the
+// closures that this package passes, and a list of labels can stand for any closure of a caller's.
+pub fn update_passes(
+  source: Str,
+  actual: Fixture,
+  labels: [Text],
+  notation: Notation,
+  style: Style,
+) -> Bool {
+  claim if succeeds { result }
+
+  updated = marked.update(source, actual, label => labels.has(label), notation, style)
+  marked.compare(updated, actual, label => labels.has(label), notation, style) catch _ {
+    return false
+  }
+
+  true
+}
+
+pub fn file_update_passes(
+  source: Str,
+  actual: File,
+  labels: [Text],
+  notation: Notation,
+  style: Style,
+) -> Bool {
+  claim if succeeds { result }
+
+  updated = marked.update_file(source, actual, label => labels.has(label), notation, style)
+  marked.compare_file(updated, actual, label => labels.has(label), notation, style) catch _ {
+    return false
+  }
+
+  true
 }

@@ -77,6 +77,14 @@ pub fn place(spans: [Span]) -> List<PlacedMark> {
 // Returns the offset of each mark, what happens there and its span's index, in the order of
 // writing.
 pub fn schedule(outer_first: [Span]) -> List<(Int, Event, Int)> {
+  proved require every span in outer_first { span.start <= span.end }
+
+  claim are_events_of(result, outer_first, outer_first.size)
+  claim is_permutation(finished(outer_first, result), outer_first.map(meaning_of))
+  claim every l in 0..result.size {
+    every k in 0..l { precedes(result[k], result[l]) }
+  }
+
   var events = List<(Int, Event, Int)>()
   for index, span in outer_first {
     invariant finished(outer_first, events) == outer_first[..index].map(meaning_of)

@@ -7,7 +7,7 @@ import ./marks { Mark, Tag }
 import ./placing { Event }
 
 // A span that's to be marked inline. It has no origin if it's new.
-pub data InlineSpan { span: Span, origin: Origin? }
+pub data InlineSpan { span: Span, origin: Origin? } where span.start <= span.end
 
 // `offset` is in the clean text.
 pub data SpelledMark { offset: Int, spelling: Text }
