@@ -43,16 +43,12 @@ None.
 - Rendering writes one style throughout, and doesn't remember how each span was first marked.
 
 ### Updates
-- `update` and `compare` fail on the first of these: a source that doesn't parse, a file whose name,
-  place or text differs, and an actual span with an input's label.
 - Where two files' names differ, the error names the source's file, unless the actual results have
   that one elsewhere and the source lacks theirs. A single file counts as a fixture of one file.
-- Inputs stay as they're spelled, and so do results that match. Of too many duplicates, those that
-  begin first in the source stay. A new inline duplicate begins after any old inline one.
+- A new inline duplicate begins after any old inline one.
 - A stale run of carets becomes spaces if a later run on its line stays, and otherwise goes with the
   blanks before it. A caret line with no run left goes whole.
-- A line's new spans get caret lines, below its old ones, only if carets can show them all and the
-  updated line has no inline mark or escape. The first new span decides their indent.
+- A line's first new span decides the indent of its new caret lines.
 - A new caret line ends as its content line does. Where that has no ending, and around a new
   `<|no newline>`, the endings are those that rendering writes.
 - Where old marks at one offset aren't in rendering's order, new ones go where no old one has to change.

@@ -16,19 +16,24 @@ test "a name leads to its definition" {
   expect file.span("def") == Span { start: 4, end: 5, label: "def" }
 }
 
-test "the linter reports what the fixture marks" {
+// The cursor, whose label is empty, is an input. Every other label is a result.
+fn is_result(label: Str) -> Bool { label != "" }
+
+test "the linter spares the name that's being typed" {
   source = """
     let total = 1
     //  ^^^^^ unused variable
+    let cou<|>
     """
 
-  expected = marked.parse_file(source)
-  found = [Span { start: 4, end: 9, label: "unused variable" }]  // Call your linter here.
-  actual = expected.with_spans(found)
+  file = marked.parse_file(source)
+  actual = file.with_spans(lint(file.text, file.cursor()))  // `lint` is your linter.
 
-  // `stet test` shows where two texts differ, but only the start of a failure from `check_file`.
-  expect marked.render_file(actual) == marked.render_file(expected)
-  expect marked.render_file(actual, style: :carets) == source
+  // `stet test` only shows the start of a `Mismatch`, but this line shows where two texts differ.
+  expect marked.update_file(source, actual, is_result, style: :carets) == source
+
+  // This is the same test. To accept new results, save its mismatch's `actual` over the source.
+  marked.compare_file(source, actual, is_result, style: :carets)
 }
 ```
 
@@ -75,7 +80,9 @@ let total = total + 1
 | `marked.parse(source)` | Returns a `Fixture`, whose `files` each have a `name`, a `text` and `spans`. Fails with a `ParseError`, which has a line and a column. |
 | `marked.render(fixture)` | Writes the marks back, inline. With `style: :carets`, it uses caret lines wherever those can show all of a line's spans within its first 1,000 columns. |
 | `marked.check(expected, actual)` | Fails with a `Mismatch`, which has both fixtures rendered. `"{mismatch}"` is their diff. It takes a `style` too. |
-| `marked.parse_file`, `render_file`, `check_file` | The same, for a single `File`. |
+| `marked.update(source, actual, is_result)` | Returns the source, edited to hold the actual results in place of its own. It takes a `style` too. |
+| `marked.compare(source, actual, is_result)` | Passes if the source's results are the actual ones. Otherwise it fails with a `Mismatch`, whose `expected` is the source and whose `actual` is the update. It takes a `style` too. |
+| `marked.parse_file`, `render_file`, `check_file`, `update_file`, `compare_file` | The same, for a single `File`. |
 | `File.new(text, spans, name)`, `file.with_spans(spans)` | Make a file from your program's results. They fail if a span doesn't fit the text. |
 | `Fixture.new(files)`, `Fixture.of(file)` | Make a fixture. |
 | `file.span(label)`, `file.cursor(label)` | Return the only such span, or the only such cursor's offset, and otherwise fail. A cursor's label is optional. |
@@ -83,6 +90,25 @@ let total = total + 1
 | `file.text_of(span)` | Returns the text that a span covers. It panics unless `span.fits(file.text)`. |
 | `fixture.file(name)`, `fixture.cursor(label)` | Return a file, and the file and offset of the only such cursor. |
 | `file.position_at(offset, unit)`, `file.offset_at(position, unit)` | Convert to and from a line and a column, both counted from 0, in `:chars` (the default), `:bytes` or `:utf16`. Each call scans from the start of the text. |
+
+## Updating a fixture
+
+`is_result` takes a label, and says whether it's a result's. Every other label is an input's.
+
+- **What stays.** Inputs, and results that match an actual span, stay as you spelled them. So do
+  headers, escapes and line endings. Of too many duplicates, the first in the source stay.
+- **What goes.** Any other result loses its marks. A caret line goes when it has no run left.
+- **What's added.** With `style: :carets`, a line's new spans get caret lines below its old ones, if
+  carets can show them all and the updated line has no inline mark or escape. Otherwise they go inline.
+- **Anything else** changes only where it would be misread or refused. A `<|/>` that a new range
+  crosses gains its label, a `<|` that a deleted mark had split gains an escape, and a file's last
+  line may gain or lose a line ending, or gain a `<|no newline>`.
+
+Both calls fail on the first of these:
+1. `ParseError`, if the source doesn't parse.
+2. `DifferentFile { name }`, for the first file that's missing, extra, out of order or has a
+   different text.
+3. `NotAResult { file, label }`, for the first actual span that has an input's label.
 
 ## How sure you can be
 
@@ -101,6 +127,13 @@ doesn't fit, is only tested.
 - `position_at` gives the number of LFs before an offset, and the size of its line up to there, in
   the unit asked for. `offset_at` returns the offset that has a position, or none if no offset does.
 
+**Proved, about updates,** taking a source to mean what `parse` finds in it
+- `update` fails exactly in the three cases above, and with the first that applies.
+- `update` and `update_file` return the source byte for byte exactly when its results are the actual
+  ones, counting duplicates.
+- `compare` and `compare_file` pass exactly when none of the three applies and the results are the
+  same. A mismatch from `compare` has the source and its update.
+
 **Proved, about the parts of the round trip** (proved.stet has the first two)
 - Any text with any spans, however they overlap, reads back from its inline marks and escapes as the
   same text and spans. This proof treats the whole text as one content line.
@@ -116,6 +149,8 @@ doesn't fit, is only tested.
 - A caret line that's accepted adds one span for each run that was read, with the line's label, on
   the latest content line. It changes neither the text, any earlier span, nor the line that the next
   one points at. Finding the runs, and which columns they cover, is only tested.
+- A caret line's unquoted label is refused if it has a `^` at its start, or after any plain space or
+  tab. That unusual spaces and invisible characters can't hide one is only tested.
 
 **Checked on every call**
 - The whole round trip isn't proved. `render` parses its own output, and panics unless that gives
@@ -123,6 +158,9 @@ doesn't fit, is only tested.
   on every three spans of a short text.
 - The same check covers `render_file` and both sides of a `Mismatch`, in the caller's notation. So
   files that differ are never rendered alike.
+- `update` parses what it has edited, and panics unless that gives the same files and texts, with
+  exactly the source's inputs and the actual results. So a saved update passes the next comparison.
+  That it never has to panic is tested, on generated fixtures and on short jumbles of marks.
 
 **Only tested**
 - Telling content from caret lines, headers and `<|no newline>`, when reading and when writing.
@@ -130,11 +168,13 @@ doesn't fit, is only tested.
 - Caret columns, when carets are refused, and when the renderer chooses them.
 - That adding a cursor, a range or a caret line to a fixture moves no other mark. NOTES.md says
   where one can't be added.
-- Which problem an error names, and its line and column.
+- That an update keeps the spelling of what stays, and leaves alone a line that loses no mark and
+  gains none. Which duplicates stay, and where and how new marks are written.
+- Which problem, file or label an error names, and its line and column.
 - The diff, and size: 100,000 spans or files, in fixtures of up to 6 MB. A span with a short label
-  adds at most 1 KB when it's rendered.
+  adds at most 1 KB when it's rendered. An update that replaces 100,000 results takes under a second.
 
 The tests compare the parser with two plain models that share none of its code. An author
 (tests/author.tests) types random fixtures in the whole notation, and knows what each one means. A
 reader (tests/reader.tests) says what any source means or where it's refused, and is given jumbles
-of marks, fixtures with a slip in them, and what `render` writes.
+of marks, fixtures with a slip in them, and what `render` and `update` write.
