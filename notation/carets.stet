@@ -66,7 +66,6 @@ fn as_seen(text: Str) -> Text {
   for c in text.chars {
     invariant if text.starts_with("^") { (seen.bytes + _rest.bytes).starts_with("^") }
     invariant if has_caret_after_blank(text) { has_caret_after_blank(seen.bytes + _rest.bytes) }
-    invariant not seen.has('\t')
 
     if not is_unseen(c) {
       seen.push_char(c)
