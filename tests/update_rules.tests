@@ -172,3 +172,19 @@ test "every short jumble that parses can be updated" {
     }
   }
 }
+
+test "a longer jumble can be updated again and again, in any notation" (seed: u64) {
+  var rng = random.new(seed), source = ""
+  notation = Notation { comment: ["//", "", "<", "|", "<\u{feff}|", "\u{feff}"][rng.below(6)] }
+  for _ in 0..20 {
+    longer = source + List.filled_by(1 + rng.below(3), _ => pieces[rng.below(pieces.size)]).join("")
+    _ = reader.read(longer, notation) catch _ { continue }
+    source = longer
+  }
+
+  for _ in 0..3 {
+    wanted = changed(u64(rng.below(1 << 32)), reader.read(source, notation))
+    source = updated(source, wanted, notation, Style.all[rng.below(2)])
+    expect reader.read(source, notation) == wanted
+  }
+}
