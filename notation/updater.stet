@@ -39,10 +39,7 @@ fn update_section(
   changes = find_changes(source, found, wanted.spans)
   layout =
     renderer.lay_out(changes.added, clean_lines, notation, style, inline_offsets(changes, found))
-  spelled = weaving.weave(
-    source,
-    changes.kept_inline + layout.inline_spans.map(span => InlineSpan { span, origin: none }),
-  )
+  spelled = weaving.weave(changes.kept_inline + layout.inline_spans.map(InlineSpan.new))
 
   blocks = split_blocks(section, notation)
   var out = if section.header is some(header) { header.body + header.ending } else { "" }
@@ -88,8 +85,8 @@ fn find_changes(source: Str, found: Draft, wanted: [Span]) -> Changes {
     (span, origin) = (found.spans[index], found.origins[index])
     if not take_one(edit unmatched, span) {
       changes.stale.add(origin.at)
-    } else if source[origin.at] != '^' {
-      changes.kept_inline.push(InlineSpan { span, origin })
+    } else if InlineSpan.written_in(source, span, origin) is some(kept) {
+      changes.kept_inline.push(kept)
     }
   }
 

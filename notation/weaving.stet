@@ -6,58 +6,60 @@ import ./draft { Origin }
 import ./marks { Mark, Tag }
 import ./placing { Event }
 
-// A span that's to be marked inline. It has no origin if it's new.
-pub data InlineSpan { span: Span, origin: Origin? } where span.start <= span.end
+// `at` is the offset in the source where it begins.
+type OldMark { at: Size, mark: Mark, spelling: Text }
+
+fn read_old_mark(source: Str, at: Size) -> OldMark? {
+  var scanner = scan.new(try source.slice(at, source.size))
+  if not scanner.eat(marks.sign) { return none }
+  mark = marks.read(edit scanner) catch _ { return none }
+  OldMark { at, mark, spelling: scanner.text_since(0) }
+}
+
+// A span that's to be marked inline, with any marks that it already has in the source.
+pub type InlineSpan { pub readonly span: Span, first: OldMark? = none, closing: OldMark? = none }
+  where span.start <= span.end
+
+pub fn InlineSpan.new(span: Span) -> InlineSpan { InlineSpan { span } }
+
+// Returns none unless the source has inline marks there, which it doesn't for a run of carets.
+pub fn InlineSpan.written_in(source: Str, span: Span, origin: Origin) -> InlineSpan? {
+  first = try read_old_mark(source, origin.at)
+  closed_at = origin.closed_at else return InlineSpan { span, first }
+  InlineSpan { span, first, closing: try read_old_mark(source, closed_at) }
+}
 
 // `offset` is in the clean text.
 pub data SpelledMark { offset: Int, spelling: Text }
-
-// `at` is the offset in the source where it begins.
-type OldMark { at: Size, mark: Mark, spelling: Text }
 
 // One mark of the span that has this `index`. `rank` is its place in the order that rendering uses.
 type Step { offset: Int, event: Event, index: Int, rank: Int, written: OldMark? = none }
 
 // Returns the marks of all the spans, in the order that they're written.
-pub fn weave(source: Str, spans: [InlineSpan]) -> List<SpelledMark> {
+pub fn weave(spans: [InlineSpan]) -> List<SpelledMark> {
   outer_first = spans.sorted_by(it => (it.span.start, -it.span.end, it.span.label[..]))
-  steps = list_steps(source, outer_first)
+  steps = list_steps(outer_first)
   spell(steps, choose_tags(steps, outer_first))
 }
 
-fn list_steps(source: Str, outer_first: [InlineSpan]) -> List<Step> {
+fn list_steps(outer_first: [InlineSpan]) -> List<Step> {
   var kept = List<Step>(), added = List<Step>()
   for rank, (offset, event, index) in placing.schedule(outer_first.map(it => it.span)) {
     step = Step { offset, event, index, rank }
-    origin = outer_first[index].origin else {
+    InlineSpan { first, closing, .. } = outer_first[index]
+    if first is none {
       added.push(step)
-      continue
-    }
-
-    closed_at = origin.closed_at else {
-      kept.push(Step { ..step, written: read_old_mark(source, origin.at) })
-      continue
-    }
-
-    // An empty range has both of its marks where rendering would have one cursor.
-    if event is not :closes {
-      kept.push(Step { ..step, event: :opens, written: read_old_mark(source, origin.at) })
-    }
-
-    if event is not :opens {
-      kept.push(Step { ..step, event: :closes, written: read_old_mark(source, closed_at) })
+    } else if closing is none {
+      kept.push(Step { ..step, written: first })
+    } else {
+      // An empty range has both of its marks where rendering would have one cursor.
+      if event is not :closes { kept.push(Step { ..step, event: :opens, written: first }) }
+      if event is not :opens { kept.push(Step { ..step, event: :closes, written: closing }) }
     }
   }
 
   kept.sort_by(step => step.written?.at else panic("each of these is in the source"))
   interleave(kept, added)
-}
-
-fn read_old_mark(source: Str, at: Size) -> OldMark {
-  var scanner = scan.new(source[at..])
-  _ = scanner.eat(marks.sign)
-  mark = marks.read(edit scanner) catch _ { panic("the parser has read this mark") }
-  OldMark { at, mark, spelling: scanner.text_since(0) }
 }
 
 // Merges by rank, and keeps each list's order. An author's marks at one offset needn't be in order

@@ -7,14 +7,12 @@ fn woven(source: Str, added: [(Int, Int, Str)]) -> Text {
   found.add_content(Line { start: 0, body: source, ending: "" })
   var spans = List<InlineSpan>(), text = found.finish("").text
   for index, span in found.spans {
-    spans.push(InlineSpan { span, origin: found.origins[index] })
+    spans.push(InlineSpan.written_in(source, span, found.origins[index]) else panic("it is inline"))
   }
 
-  for (start, end, label) in added {
-    spans.push(InlineSpan { span: Span { start, end, label }, origin: none })
-  }
+  for (start, end, label) in added { spans.push(InlineSpan.new(Span { start, end, label })) }
 
-  for mark in reverse weave(source, spans) { text.insert(mark.offset, mark.spelling) }
+  for mark in reverse weave(spans) { text.insert(mark.offset, mark.spelling) }
   text
 }
 
