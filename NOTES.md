@@ -1,7 +1,8 @@
 # Notes
 
 ## Open questions about the spec
-None.
+- Should a label that has the opening sign be written inline too? Comments are taken not to nest, so
+  `(* ^ a (* b *)` is drawn. That's one whole comment in Pascal, but OCaml would leave it open.
 
 ## Rules that must always hold
 1. Every position that I get is in the clean text, and never splits a character.
@@ -18,6 +19,8 @@ None.
 8. If my results haven't changed, an update gives my source back byte for byte, in either style.
 9. In an update, a line that loses no mark and gains none stays byte for byte, unless it would then
    be misread or refused.
+10. With a closing sign, every caret line that's written for me is one whole comment, which ends at
+    the end of its line.
 
 ## Other rules
 - A mark can only be added in a content line's text. Between a label's quotes it's part of the label,
@@ -25,7 +28,11 @@ None.
 - A range can't cross one that has its label and number, or when either is closed by `<|/>`: the
   marks are read as nested, or refused.
 - The order in which a program reports its spans doesn't matter, but how often it reports one does.
-- A comment sign has no closing sign, so with `/*`, the caret line `/* ^ a */` has the label `a */`.
+- A closing sign ends a caret line's comment even between a label's quotes. So if a label would have
+  that sign in it, as a caret line spells it, all of its line's new spans are written inline.
+- A missing closing sign, or text after it, is reported ahead of any other mistake on its caret line,
+  except a mark or an unseen character before the first caret.
+- The text's own comments aren't followed, so a caret line may be drawn inside one of several lines.
 - A blank line is a content line, so carets don't look past it.
 - A line is a caret line even if marks, invisible characters or unusual spaces stand before its first
   caret, and is then refused. Only `<|^` makes it text. Such a character can't hide a later run in a
@@ -37,7 +44,8 @@ None.
   byte order mark may come before the first, and they're dropped.
 - An invisible character takes no column, so carets can't begin or end a span on one.
 - A closing mark ends the latest open range that has its label and number.
-- A comment sign may be empty, and can't have a plain space, a `^` or a `<|`. A tab width is 1 to 256.
+- A comment sign or a closing sign may be empty, and can't have a plain space, a `^` or a `<|`. The two
+  may be the same. A tab width is 1 to 256.
 - A `ParseError`'s line and column are in the fixture as written, and count characters from 1.
 - The order of files matters to `check`.
 - Rendering writes one style throughout, and doesn't remember how each span was first marked.
