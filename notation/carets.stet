@@ -1,4 +1,4 @@
-// The spelling of caret lines, which are comments such as `//  ^^^ label`.
+// The spelling of caret lines, which are comments such as `//  ^^^ label` or `/* ^ label */`.
 
 import scan { Scanner }
 import unicode
@@ -20,7 +20,12 @@ pub type CommentSign = Text
   where it.bytes.all(c => c > ' ' and c != '^') and not it.contains(marks.sign)
 
 // How caret lines are written. Parse a fixture with the same notation that rendered it.
-pub data Notation { comment: CommentSign = "//", tab_width: TabWidth = 4 }
+pub data Notation {
+  comment: CommentSign = "//",
+  // The sign that ends a comment, such as `*/`. It's empty if there's none.
+  closing: CommentSign = "",
+  tab_width: TabWidth = 4,
+}
 
 // Adjacent carets, in the columns from `from` up to `to`. `written_at` is an offset in the fixture.
 pub data Run { from: Int, to: Int, written_at: Size }
@@ -80,7 +85,7 @@ fn as_seen(text: Str) -> Text {
 
 // Reads a line that `is_caret_line` has accepted.
 pub fn read(line: Line, notation: Notation) -> CaretLine fails Mistake {
-  var scanner = scan.new(line.body), runs = List<Run>()
+  var scanner = scan.new(strip_closing(line, notation.closing)), runs = List<Run>()
   scanner.skip_while(blanks)
   _ = scanner.eat(notation.comment)
   var column = columns.advance(0, scanner.text_since(0), notation.tab_width)
@@ -102,6 +107,24 @@ pub fn read(line: Line, notation: Notation) -> CaretLine fails Mistake {
     column = from + carets.size
     runs.push(Run { from, to: column, written_at: at })
   }
+}
+
+// Returns the body of a caret line without its closing sign, or the blanks on either side of that.
+fn strip_closing(line: Line, closing: CommentSign) -> Str fails Mistake {
+  body = line.body
+  if closing.is_empty() { return body }
+
+  // The search begins at the carets, since the comment may have opened with the same sign.
+  caret = body.find_or_end('^')
+  distance = body[caret..].find_bytes(closing)
+    else fail Mistake { problem: :unclosed_comment, at: line.start + body.size }
+
+  end = body.skip(caret + distance + closing.size, blanks)
+  if end < body.size {
+    fail Mistake { problem: :text_after_comment, at: line.start + end }
+  }
+
+  body[..caret + distance].trim_end_chars(blanks)
 }
 
 pub fn read_label(edit scanner: Scanner) -> Text fails Problem {
@@ -146,7 +169,8 @@ pub fn find_caret_to_escape(clean: Str, notation: Notation) -> Size? {
 }
 
 // Returns a caret line for each of the spans, which are sorted and begin on this line. Returns none
-// if carets can't point at one of them exactly, or it's too far to the right.
+// if carets can't point at one of them exactly, it's too far to the right, or its label would end
+// the comment.
 pub fn draw(line: Line, spans: [Span], notation: Notation) -> List<Text>? {
   first = spans.first() else return []
   measured = Columns.new(line.body, notation.tab_width)
@@ -158,12 +182,18 @@ pub fn draw(line: Line, spans: [Span], notation: Notation) -> List<Text>? {
   for span in spans {
     (from, to) = try measured.columns_of(span.start - line.start, span.end - line.start)
     if to > max_drawn_columns { return none }
-    drawn.push(
-      "{lead}{" ".repeat(from - lead_width)}{"^".repeat(to - from)}{spell_label(span.label)}"
-    )
+    body = "{lead}{" ".repeat(from - lead_width)}{"^".repeat(to - from)}{spell_label(span.label)}"
+    drawn.push(try add_closing(body, notation.closing))
   }
 
   drawn
+}
+
+// Ends a caret line's comment. Returns none if it has ended already, which quotes can't prevent.
+fn add_closing(take body: Text, closing: CommentSign) -> Text? {
+  if closing.is_empty() { return body }
+  if body[body.find_or_end('^')..].contains(closing) { return none }
+  "{body} {closing}"
 }
 
 // Returns the body of a caret line without the runs that begin at these offsets in the fixture, or

@@ -13,6 +13,8 @@ pub table Problem        | message: Str {
   mark_on_caret_line     | "a caret line can't hold a mark. If this line is text, write <|^ for ^"
   mark_in_label          | "a caret line can't hold a mark. Put a label that has <| in quotes"
   unseen_before_carets   | "only spaces and tabs can line up carets. If this is text, write <|^ for ^"
+  unclosed_comment       | "this caret line has no closing sign. If it's text, write <|^ for ^"
+  text_after_comment     | "only spaces and tabs may follow a caret line's first closing sign"
   no_line_above          | "these carets have no content line above them in their file"
   carets_past_line       | "these carets run past the end of the clean line above them"
   malformed_header       | "a header is <|file NAME> and nothing else. Quote a name that has spaces"
