@@ -66,7 +66,8 @@ pub type Author {
 pub fn typed(seed: u64, length: Length) -> Author {
   var rng = random.new(seed)
   comment = ["//", "#", "--", ""][rng.below(4)]
-  var author = Author { notation: Notation { comment, tab_width: 1 + rng.below(8) }, rng }
+  closing = ["", "", "", "*/", "-->", "#"][rng.below(6)]
+  var author = Author { notation: Notation { comment, closing, tab_width: 1 + rng.below(8) }, rng }
 
   headers = [("a.rs", "<|file a.rs>\n"), ("", " <|file \"\"> \r\n"), ("b c", "<|file \"b c\">\n")]
   count = author.rng.below(headers.size + 1)
@@ -82,6 +83,8 @@ pub fn typed(seed: u64, length: Length) -> Author {
 fn Author.flip(edit self) -> Bool { @rng.below(2) == 0 }
 
 fn Author.draw_label(edit self) -> Label { Label.all[@rng.below(Label.all.size)] }
+
+fn Author.draw_blanks(edit self) -> Text { ["", " ", "\t "][@rng.below(3)] }
 
 fn Author.type_file(edit self, name: Str, length: Length, is_last_file: Bool) {
   (@text, @spans) = ("", [])
@@ -202,6 +205,10 @@ fn Author.point(edit self, ending: Str) {
 
   if not line.has('^') { return }
   line.add(label.after_carets)
+  if @notation.closing != "" {
+    line.add(@draw_blanks() + @notation.closing + @draw_blanks())
+  }
+
   @source.add(ending)
   @caret_lines.push((@source.size, @source.size + line.find_or_end('"')))
   @source.add(line)

@@ -74,6 +74,18 @@ test "every three fragments are read as the plain reader reads them" {
   }
 }
 
+test "every three fragments after a caret are read alike, when one is the closing sign" {
+  set_time_limit(120s)
+  notation = Notation { closing: each("//", ">", `"`, `\`, "é", "\u{a0}") }
+  for first in fragments {
+    for second in fragments {
+      for third in fragments {
+        expect_plain_reading("abcdef\n//^{first}{second}{third}", notation)
+      }
+    }
+  }
+}
+
 test "a fixture with a slip in it is read as the plain reader reads it" (
   seed: u64,
   length: Length,

@@ -1,6 +1,6 @@
 // Checks the parser against what a plain author meant.
 
-import marked { ParseError, Span }
+import marked { Notation, ParseError, Span }
 import ./author { Length, Meant, typed }
 import ./helpers { found, inserted }
 
@@ -51,12 +51,12 @@ test "a range added anywhere in the text moves no other mark" (
 test "a caret line added anywhere in a stack moves no other mark" (seed: u64, length: Length) {
   author = typed(seed, length)
   before = found(author.source, author.notation)
-  comment = author.notation.comment
+  Notation { comment, closing, .. } = author.notation
   for slot in author.slots {
     // Carets are typed with the line's own ending, since that may be the one that the text keeps.
     ending = if author.source[slot.at..].starts_with("\r") { "\r\n" } else { "\n" }
     for column in comment.size..=max(slot.cells.size, comment.size) {
-      line = "{ending}{comment}{" ".repeat(column - comment.size)}^ new"
+      line = "{ending}{comment}{" ".repeat(column - comment.size)}^ new{closing}"
       source = inserted(author.source, slot.at, line)
       if slot.cells.get(column) is some((start, end)) {
         expect found(source, author.notation) == with_span(before, slot.file, start, end)

@@ -209,14 +209,28 @@ fn is_caret_line(line: Line, notation: Notation) -> Bool {
 
 data Run { from: Int, to: Int, refusal: Refusal }
 
-fn read_carets(line: Line, notation: Notation) -> (List<Run>, Text) fails Refusal {
-  lead = line.body.cut('^').0
-  if lead.find_bytes("<|") is some(at) { fail line.refusal(line.body[at..]) }
-  if lead.trim_chars(blanks) != notation.comment {
-    (plain, _) = unicode.split_prefix_where(lead, c => c == '\t' or printed("{c}") == "{c}")
-    fail line.refusal(line.body[plain.size..])
+// Cuts a caret line off where its comment closes.
+fn before_closing(line: Line, closing: Str) -> Line fails Refusal {
+  if closing == "" { return line }
+  var rest: Str = line.body, body = ""
+  while not (body.has('^') and eat(edit rest, closing)) {
+    body.push_char(rest.next_char() else fail line.refusal(""))
   }
 
+  rest = rest.trim_start_chars(blanks)
+  if rest != "" { fail line.refusal(rest) }
+  Line { ..line, body }
+}
+
+fn read_carets(whole: Line, notation: Notation) -> (List<Run>, Text) fails Refusal {
+  lead = whole.body.cut('^').0
+  if lead.find_bytes("<|") is some(at) { fail whole.refusal(whole.body[at..]) }
+  if lead.trim_chars(blanks) != notation.comment {
+    (plain, _) = unicode.split_prefix_where(lead, c => c == '\t' or printed("{c}") == "{c}")
+    fail whole.refusal(whole.body[plain.size..])
+  }
+
+  line = before_closing(whole, notation.closing)
   var rest = line.body[lead.size..], runs = List<Run>()
   while rest.starts_with("^") {
     from = cells(line.body[..line.body.size - rest.size], notation).size
