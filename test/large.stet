@@ -1,37 +1,37 @@
 // Round-trips and updates fixtures far larger than anyone would write, in the shapes that would
 // show up a quadratic parser, renderer or updater.
 
-import marked { File, Fixture, Span, Style }
+import marked { File, Fixture, Notation, Span, Style }
 
 const count = 100_000
 
-fn round_trip(shape: Str, fixture: Fixture) {
+fn round_trip(shape: Str, fixture: Fixture, notation: Notation) {
   for style in Style.all {
     started = Clock.monotonic()
-    source = marked.render(fixture, style: style)
-    marked.check(fixture, marked.parse(source))
+    source = marked.render(fixture, notation, style)
+    marked.check(fixture, marked.parse(source, notation))
     Console.print("{shape}, {style.name}: {source.size} bytes in {Clock.monotonic() - started}")
   }
 }
 
-fn update(job: Str, source: Str, actual: Fixture, style: Style) {
+fn update(job: Str, source: Str, actual: Fixture, notation: Notation, style: Style) {
   started = Clock.monotonic()
-  updated = marked.update(source, actual, _ => true, style: style)
+  updated = marked.update(source, actual, _ => true, notation, style)
   elapsed = Clock.monotonic() - started
   Console.print("{job}, {style.name}: updated in {elapsed}")
   if elapsed > 10s { panic("an update should take seconds at most") }
-  marked.check(actual, marked.parse(updated))
+  marked.check(actual, marked.parse(updated, notation))
 }
 
-fn try_shape(shape: Str, fixture: Fixture) {
-  round_trip(shape, fixture)
+fn try_shape(shape: Str, fixture: Fixture, notation: Notation = Notation {}) {
+  round_trip(shape, fixture, notation)
   replaced = each_file(fixture, spans => spans.map(span => Span { ..span, label: "new" }))
   doubled =
     each_file(fixture, spans => spans + spans.map(span => Span { ..span, end: span.end + 1 }))
   for style in Style.all {
-    source = marked.render(fixture, style: style)
-    update("{shape}, all replaced", source, replaced, style)
-    update("{shape}, as many added", source, doubled, style)
+    source = marked.render(fixture, notation, style)
+    update("{shape}, all replaced", source, replaced, notation, style)
+    update("{shape}, as many added", source, doubled, notation, style)
   }
 }
 
@@ -45,9 +45,12 @@ fn with_spans(text: Str, span_at: fn(Int) -> Span) -> Fixture {
 
 fn main() {
   line = "let value = compute(first, second)\n"
-  try_shape("a span on each line", with_spans(line.repeat(count), index => {
+  on_each_line = with_spans(line.repeat(count), index => {
     Span { start: index * line.size + 4, end: index * line.size + 9, label: "unused" }
-  }))
+  })
+
+  try_shape("a span on each line", on_each_line)
+  try_shape("closed comments", on_each_line, Notation { comment: "/*", closing: "*/" })
 
   long_line = "x".repeat(2 * count)
   try_shape("ranges that all overlap", with_spans(long_line, index => {
@@ -72,5 +75,5 @@ fn main() {
     Span { start: 4 * index + 2, end: 4 * index + 3, label: "run" }
   })
 
-  update("half of one caret line's runs", runs, every_other, :carets)
+  update("half of one caret line's runs", runs, every_other, Notation {}, :carets)
 }

@@ -75,6 +75,7 @@ test "any files read back as they were rendered" (first: FilePlan, others: FileP
 
   for comment in ["//", "#", "", "<", "|", "日", "\u{600}"] {
     expect reads_back(Fixture.new(files), Notation { comment })
+    expect reads_back(Fixture.new(files), Notation { comment, closing: comment })
   }
 }
 
@@ -113,6 +114,26 @@ test "spans on an indented line's characters get carets" (seed: u64) {
   source = marked.render_file(File.new(text, spans), notation, :carets)
   expect source.starts_with("{text}\n")
   expect reader.read(source, notation) == [Meant { name: "", text, spans: spans.sorted() }]
+}
+
+test "with a closing sign, any label of two pieces is inline or in one whole comment" {
+  set_time_limit(120s)
+  closing = each("//", "|#", ">", "<", `"`, `""`, `\`, `n"`, "日", "\u{3000}")
+  notation = Notation { closing }
+  for left in pieces {
+    for right in pieces {
+      file = File.new("abc", [Span { start: 2, end: 3, label: left + right }])
+      source = marked.render_file(file, notation, :carets)
+      expect reader.read(source, notation) == [Meant { name: "", text: "abc", spans: file.spans }]
+
+      left_open = marked.render_file(file, style: :carets)
+      if left_open.trim_prefix("abc\n//^").contains(closing) {
+        expect source == marked.render_file(file)
+      } else {
+        expect source == "{left_open} {closing}"
+      }
+    }
+  }
 }
 
 // The proofs leave out how text is told from a caret line.

@@ -175,7 +175,10 @@ test "every short jumble that parses can be updated" {
 
 test "a longer jumble can be updated again and again, in any notation" (seed: u64) {
   var rng = random.new(seed), source = ""
-  notation = Notation { comment: ["//", "", "<", "|", "<\u{feff}|", "\u{feff}"][rng.below(6)] }
+  comment = ["//", "", "<", "|", "<\u{feff}|", "\u{feff}"][rng.below(6)]
+
+  // A `d` closes one of the pieces' caret lines, and is in most of the new labels.
+  notation = Notation { comment, closing: each("", "d") }
   for _ in 0..20 {
     longer = source + List.filled_by(1 + rng.below(3), _ => pieces[rng.below(pieces.size)]).join("")
     _ = reader.read(longer, notation) catch _ { continue }
