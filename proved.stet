@@ -5,7 +5,7 @@ import scan
 import ./core/files { File }
 import ./core/fixtures { Fixture }
 import ./marked
-import ./notation/carets { Notation }
+import ./notation/carets { CommentSign, Notation }
 import ./notation/draft { Draft }
 import ./notation/headers
 import ./notation/lines { Line }
@@ -84,6 +84,17 @@ pub fn caret_label_reads_back(label: Str) -> Bool {
   not spelled.has('\n')
     and not scanner.rest.starts_with("^")
     and carets.read_label(edit scanner) == label
+}
+
+// A caret line's closing sign, unless the line has one after its first caret already. It comes off
+// again, and leaves the carets and the label as they were.
+pub fn closing_comes_off(body: Str, closing: CommentSign) -> Bool {
+  require body.find('^') is some(caret) and not body[caret..].contains(closing)
+  require not body.ends_with(" ") and not body.ends_with("\t")
+  claim succeeds and result
+
+  closed = carets.add_closing(body, closing) else return false
+  carets.strip_closing(Line { start: 0, body: closed, ending: "" }, closing) == body
 }
 
 // A saved update passes the next comparison. The claims of these calls are only proved for the

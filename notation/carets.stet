@@ -110,7 +110,21 @@ pub fn read(line: Line, notation: Notation) -> CaretLine fails Mistake {
 }
 
 // Returns the body of a caret line without its closing sign, or the blanks on either side of that.
-fn strip_closing(line: Line, closing: CommentSign) -> Str fails Mistake {
+pub fn strip_closing(line: Line, closing: CommentSign) -> Str fails Mistake {
+  claim if closing.is_empty() { succeeds and result == line.body }
+
+  // Otherwise the comment has to close, and only blanks may follow it.
+  claim if not closing.is_empty() and succeeds {
+    any at in 0..line.body.size { closes_at(line.body, closing, at) }
+  }
+
+  claim every at in 0..line.body.size {
+    if closes_at(line.body, closing, at) {
+      succeeds == (every i in at + closing.size..line.body.size { line.body[i] is ' ' | '\t' })
+        and (fails or result == line.body.bytes[..at].trim_end_chars(blanks))
+    }
+  }
+
   body = line.body
   if closing.is_empty() { return body }
 
@@ -172,6 +186,10 @@ pub fn find_caret_to_escape(clean: Str, notation: Notation) -> Size? {
 // if carets can't point at one of them exactly, it's too far to the right, or its label would end
 // the comment.
 pub fn draw(line: Line, spans: [Span], notation: Notation) -> List<Text>? {
+  claim if not notation.closing.is_empty() and result is some(bodies) {
+    every body in bodies { is_whole_comment(body, notation.closing) }
+  }
+
   first = spans.first() else return []
   measured = Columns.new(line.body, notation.tab_width)
   (first_caret, _) = try measured.columns_of(first.start - line.start, first.end - line.start)
@@ -190,7 +208,12 @@ pub fn draw(line: Line, spans: [Span], notation: Notation) -> List<Text>? {
 }
 
 // Ends a caret line's comment. Returns none if it has ended already, which quotes can't prevent.
-fn add_closing(take body: Text, closing: CommentSign) -> Text? {
+pub fn add_closing(take body: Text, closing: CommentSign) -> Text? {
+  claim if closing.is_empty() { result == some(old body) }
+  claim if not closing.is_empty() and result is some(closed) {
+    if (old body).has('^') and not (old body).has('\n') { is_whole_comment(closed, closing) }
+  }
+
   if closing.is_empty() { return body }
   if body[body.find_or_end('^')..].contains(closing) { return none }
   "{body} {closing}"
@@ -217,6 +240,8 @@ pub fn erase(line: Line, stale: Set<Size>, notation: Notation) -> Text? fails Mi
 
 // Returns the comment sign, indented like the line above if that leaves room for the first caret.
 fn choose_lead(above: Str, first_caret: Int, notation: Notation) -> Text? {
+  claim if result is some(lead) { not lead.has('\n') }
+
   indent = above[..above.skip(0, blanks)]
   for lead in [indent + notation.comment, notation.comment] {
     if columns.advance(0, lead, notation.tab_width) <= first_caret { return lead }
@@ -242,6 +267,20 @@ pub fn spell_label(label: Str) -> Text {
     or label.contains(marks.sign)
 
   " {if needs_quotes { names.quote(label) } else { label }}"
+}
+
+// Whether the first closing sign after a line's first caret is at this offset.
+spec fn closes_at(body: [u8], closing: [u8], at: Int) -> Bool {
+  caret = body.find('^') else return false
+  closing.size > 0
+    and caret < at
+    and appears_at(body, closing, at)
+    and every earlier in caret..at { not appears_at(body, closing, earlier) }
+}
+
+// Whether a caret line's comment stays on one line, and ends just where that does.
+spec fn is_whole_comment(body: [u8], closing: [u8]) -> Bool {
+  not body.has('\n') and closes_at(body, closing, body.size - closing.size)
 }
 
 // Whether a label can stand after carets without quotes.
