@@ -73,6 +73,23 @@ let total = total + 1
 - For another language, pass `Notation { comment: "#", tab_width: 8 }` to any of the `marked.`
   calls. The defaults are `//` and 4.
 
+### Comments that have to be closed
+
+For CSS, pass `Notation { comment: "/*", closing: "*/" }`, and for HTML,
+`Notation { comment: "<!--", closing: "-->" }`. By default there's no closing sign.
+
+```css
+a { colr: red }
+/*  ^^^^ unknown property */
+```
+
+- A caret line's comment ends at the first closing sign after its first caret. Neither that sign nor
+  any spaces and tabs around it belong to the label.
+- A caret line with no closing sign, or with anything but spaces and tabs after it, is an error.
+  Other comments are text, whether or not they close on their line.
+- A caret line that's written for you ends with one space and the closing sign.
+- Quotes don't hide a closing sign, so mark a label that has one inline. `render` and `update` do.
+
 ## The calls
 
 | Call | What it does |
@@ -134,10 +151,14 @@ doesn't fit, is only tested.
 - `compare` and `compare_file` pass exactly when none of the three applies and the results are the
   same. A mismatch from `compare` has the source and its update.
 
-**Proved, about the parts of the round trip** (proved.stet has the first two)
+**Proved, about the parts of the round trip** (proved.stet has the first three)
 - Any text with any spans, however they overlap, reads back from its inline marks and escapes as the
   same text and spans. This proof treats the whole text as one content line.
 - Any label, inline mark, file header or caret line's label reads back as it was written.
+- A closing sign can be added to any caret line that has none after its first caret, and reading
+  takes it off again and leaves the carets and the label as they were.
+- With a closing sign, each caret line that's drawn is one line, and the first closing sign after its
+  first caret is at its very end. Putting that line into the fixture is only tested.
 - Splitting a text into lines loses no byte, and cuts at each LF and nowhere else.
 
 **Proved, about a line once the parser has decided what kind it is**
@@ -149,6 +170,8 @@ doesn't fit, is only tested.
 - A caret line that's accepted adds one span for each run that was read, with the line's label, on
   the latest content line. It changes neither the text, any earlier span, nor the line that the next
   one points at. Finding the runs, and which columns they cover, is only tested.
+- With a closing sign, a caret line's runs and label are read exactly when its comment closes and
+  only spaces and tabs follow. They're read from what comes before the first sign after its first caret.
 - A caret line's unquoted label is refused if it has a `^` at its start, or after any plain space or
   tab. That unusual spaces and invisible characters can't hide one is only tested.
 
@@ -172,7 +195,8 @@ doesn't fit, is only tested.
   gains none. Which duplicates stay, and where and how new marks are written.
 - Which problem, file or label an error names, and its line and column.
 - The diff, and size: 100,000 spans or files, in fixtures of up to 6 MB. A span with a short label
-  adds at most 1 KB when it's rendered. An update that replaces 100,000 results takes under a second.
+  adds at most 1 KB when it's rendered, besides any closing sign. An update that replaces 100,000
+  results takes under a second.
 
 The tests compare the parser with two plain models that share none of its code. An author
 (tests/author.tests) types random fixtures in the whole notation, and knows what each one means. A
