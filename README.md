@@ -170,8 +170,9 @@ doesn't fit, is only tested.
 - A caret line that's accepted adds one span for each run that was read, with the line's label, on
   the latest content line. It changes neither the text, any earlier span, nor the line that the next
   one points at. Finding the runs, and which columns they cover, is only tested.
-- With a closing sign, a caret line's runs and label are read exactly when its comment closes and
-  only spaces and tabs follow. They're read from what comes before the first sign after its first caret.
+- With a closing sign, a caret line is cut at the first one after its first caret. That fails exactly
+  when there's none, or anything but spaces and tabs follows it. That the runs and the label are then
+  read from what's left is only tested.
 - A caret line's unquoted label is refused if it has a `^` at its start, or after any plain space or
   tab. That unusual spaces and invisible characters can't hide one is only tested.
 
