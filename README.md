@@ -130,7 +130,8 @@ Both calls fail on the first of these:
 ## How sure you can be
 
 The proofs are about calls that return. That nothing panics, apart from `text_of` with a span that
-doesn't fit, is only tested.
+doesn't fit, is only tested. Below, a content line is any line but a caret line, a file's header or
+`<|no newline>`.
 
 **Proved, about files and lookups**
 - Every span of every `File` runs forward, lies in its text and splits no character.
@@ -145,20 +146,22 @@ doesn't fit, is only tested.
   the unit asked for. `offset_at` returns the offset that has a position, or none if no offset does.
 
 **Proved, about updates,** taking a source to mean what `parse` finds in it
-- `update` fails exactly in the three cases above, and with the first that applies.
+- `update` fails exactly in the three cases under "Updating a fixture", with the first that applies.
 - `update` and `update_file` return the source byte for byte exactly when its results are the actual
   ones, counting duplicates.
 - `compare` and `compare_file` pass exactly when none of the three applies and the results are the
-  same. A mismatch from `compare` has the source and its update.
+  same.
+- A mismatch from `compare` has the source and its update. For `compare_file`, that's only tested.
 
-**Proved, about the parts of the round trip** (proved.stet has the first three)
+**Proved, about writing one part of a fixture and reading it back** (proved.stet has the first three)
 - Any text with any spans, however they overlap, reads back from its inline marks and escapes as the
   same text and spans. This proof treats the whole text as one content line.
-- Any label, inline mark, file header or caret line's label reads back as it was written.
-- A closing sign can be added to any caret line that has none after its first caret, and reading
-  takes it off again and leaves the carets and the label as they were.
-- With a closing sign, each caret line that's drawn is one line, and the first closing sign after its
-  first caret is at its very end. Putting that line into the fixture is only tested.
+- An inline mark or a file's header that's written for you reads back the same, whatever its label or
+  name. So does a caret line's label, unless it's spelled with the closing sign in it.
+- Adding a closing sign to a caret line and taking it off leaves the carets and the label as they were.
+- With a closing sign, each new caret line is one line, whose comment closes at its very end and not
+  in its label. That it begins with the comment sign, and gets into the fixture as it was drawn, is
+  only tested.
 - Splitting a text into lines loses no byte, and cuts at each LF and nowhere else.
 
 **Proved, about a line once the parser has decided what kind it is**
@@ -170,9 +173,10 @@ doesn't fit, is only tested.
 - A caret line that's accepted adds one span for each run that was read, with the line's label, on
   the latest content line. It changes neither the text, any earlier span, nor the line that the next
   one points at. Finding the runs, and which columns they cover, is only tested.
-- With a closing sign, a caret line is cut at the first one after its first caret. That fails exactly
-  when there's none, or anything but spaces and tabs follows it. That the runs and the label are then
-  read from what's left is only tested.
+- With a closing sign, a caret line's comment ends at the first such sign after its first caret. The
+  search for that end is proved, and fails exactly when the sign is missing, or anything but spaces
+  and tabs follows it. That the parser then refuses the line, or else reads its carets and label
+  from what's before the sign, is only tested.
 - A caret line's unquoted label is refused if it has a `^` at its start, or after any plain space or
   tab. That unusual spaces and invisible characters can't hide one is only tested.
 
@@ -180,8 +184,8 @@ doesn't fit, is only tested.
 - The whole round trip isn't proved. `render` parses its own output, and panics unless that gives
   the same files, texts and spans. That it never has to panic is tested, on generated fixtures and
   on every three spans of a short text.
-- The same check covers `render_file` and both sides of a `Mismatch`, in the caller's notation. So
-  files that differ are never rendered alike.
+- The same check covers `render_file`, and both sides of a mismatch from `check` or `check_file`, in
+  the caller's notation. So files that differ are never rendered alike.
 - `update` parses what it has edited, and panics unless that gives the same files and texts, with
   exactly the source's inputs and the actual results. So a saved update passes the next comparison.
   That it never has to panic is tested, on generated fixtures and on short jumbles of marks.
@@ -192,12 +196,13 @@ doesn't fit, is only tested.
 - Caret columns, when carets are refused, and when the renderer chooses them.
 - That adding a cursor, a range or a caret line to a fixture moves no other mark. NOTES.md says
   where one can't be added.
-- That an update keeps the spelling of what stays, and leaves alone a line that loses no mark and
-  gains none. Which duplicates stay, and where and how new marks are written.
+- That an update keeps the spelling of what stays, including an old caret line's closing sign, and
+  leaves alone a line that loses no mark and gains none. Which duplicates stay, and where and how
+  new marks are written.
 - Which problem, file or label an error names, and its line and column.
 - The diff, and size: 100,000 spans or files, in fixtures of up to 6 MB. A span with a short label
   adds at most 1 KB when it's rendered, besides any closing sign. An update that replaces 100,000
-  results takes under a second.
+  results in such a fixture was measured at under a second, and its test allows ten.
 
 The tests compare the parser with two plain models that share none of its code. An author
 (tests/author.tests) types random fixtures in the whole notation, and knows what each one means. A
