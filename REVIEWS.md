@@ -36,3 +36,47 @@ Each of these follows the written rules, but could hurt a user. `\n` is LF.
 The owner has already settled three others that I saw. Carets under a line with inline marks count
 the clean line's columns, and an invisible character inside a `<|` turns a cursor into text. Position
 conversions scan from the start, so converting 100,000 offsets there and back in 3 MB took 27 s.
+
+## 2027-01-08, second review, at 308b638
+
+**One minor bug found.** It changes how a fixture is spelled, and not its text or spans.
+
+### Bug: an update can put a new inline duplicate before the old one
+- **Input.** Update `let <|unused><|"shadowed">x<|/><|/>`, in either style, with the results `unused`
+  4..5 once and `shadowed` 4..5 twice.
+- **Right answer.** NOTES.md says "A new inline duplicate begins after any old inline one." That can
+  be done without changing an old mark: `let <|unused><|"shadowed"><|shadowed>x<|/><|/><|/>`.
+- **What it did.** It gave `let <|shadowed><|unused><|"shadowed">x<|/><|/><|/shadowed>`.
+- **Why it matters.** Once the duplicate is no longer reported, the next update deletes the author's
+  marks and keeps the added ones: `let <|shadowed><|unused>x<|/><|/shadowed>`. From the right answer,
+  it gives the original source back.
+
+Cursors do the same: `<|b|><|"a"|>` with a second `a` at 0..0 becomes `<|a|><|b|><|"a"|>`.
+
+### What I tried
+All of this went through a caller in another project, which isn't committed.
+- 300,000 updates of inline marks in any order, against NOTES.md's rules for duplicates, numbers and
+  old spellings. This found the bug.
+- Every Unicode character as text, a label and a file name, and as both signs where that's allowed.
+  All 2.2 million fixtures rendered and read back.
+- About 3,300 printed mismatches, applied by `patch`. Each turned its expected side into its actual one.
+- Position conversions in 20,000 short texts and all three units, against a model, and extreme offsets.
+- 168 real Python files, marked and then updated; every slice of one fixture that uses the whole
+  notation; and that fixture nested 30 deep.
+- 100,000 spans beside long runs of flags, joiners, combining marks or escapes, and with deep nesting
+  or as many numbers taken. Also diffs of that size. The slowest took 1.1 s.
+
+### More gaps for the owner to decide
+1. **An unlabeled caret line can check nothing.** With the README's `is_result`, the empty label is an
+   input. So `let a\n//  ^\n` passes a comparison though the linter finds nothing.
+2. **Real code can be read as a cursor, with no error.** Haskell's `a <|> b` has the text `a  b`. In
+   `s = "<|endoftext|>"` the token is lost too, and with the README's `is_result`, an update deletes it
+   from the source. Writing `<||` prevents it. The first review's gap 1 also turns up in real code:
+   with `#` comments, Python's optparse.py loses a line.
+3. **Carets after another sign are text.** `//  ~~^~ x`, as Clang and Python underline an error, gives no
+   span and no error, so a comparison can pass with no results.
+4. **A range can take a number that it doesn't need.** `<|r>a<|s><|/r>b<|/s>` with a new `r` 1..2 becomes
+   `<|r>a<|r#2><|s><|/r>b<|/s><|/r#2>`. The two `r` spans only touch, and their marks cross only because
+   of where the new one was put. NOTES.md allows that only if "crosses" is about marks, and not spans.
+5. **Each lookup scans.** Calling `fixture.file` for each of 100,000 files took 22 s, and `file.span` for
+   each of 100,000 labels took 30 s. With 25,000, they took 0.6 s and 1.2 s.
