@@ -1,0 +1,52 @@
+// A stray is a `~` or a character of the comment sign, between that sign and a line's first caret.
+// If such a line were text, a comparison would pass without the span that its author expects.
+
+import marked { File, Notation, ParseError, Span, Style }
+import ./helpers { parsed }
+
+const above = "let total = 1\n"
+
+test "a line with a stray is refused, by parsing and by a comparison" {
+  (line, notation, column) = each(
+    ("/// ^^^ x", Notation {}, 3),
+    ("//  ~~^~ x", Notation {}, 5),
+    ("  //~^ ERROR x", Notation {}, 5),
+    ("///<|> ^ x", Notation {}, 4),
+    ("///\u{a0}^ x", Notation {}, 4),
+    ("##  ^^^ x", Notation { comment: "#" }, 2),
+    ("/** ^^^^ x */", Notation { comment: "/*", closing: "*/" }, 3),
+    ("/** ^^^^ x", Notation { comment: "/*", closing: "*/" }, 3),
+    (" ~^ x", Notation { comment: "" }, 2),
+    ("日 日 ^ x", Notation { comment: "日" }, 3),
+    ("#\u{200b} ~^ x", Notation { comment: "#\u{200b}" }, 4),
+  )
+
+  source = "{above}{line}\n"
+  expect marked.parse(source, notation) fails ParseError { line: 2, column, .. }
+  expect marked.compare_file(source, File.new(source, []), _ => true, notation) fails ParseError {
+    line: 2,
+    column,
+    ..,
+  }
+}
+
+test "a comment is text if it has no caret, or anything else before it" {
+  text = above + each("/// a ^ b", "//  ~~~~ x", "// --^ x", "~// ^ x", "/ / ^ x")
+  expect parsed(text) == (text, "")
+  expect marked.render_file(File.new(text, [])) == text
+}
+
+// The second character is no stray, though each of its bytes is in the sign.
+expect parsed("{above}日旗 ^", Notation { comment: "日" }) == ("{above}日旗 ^", "")
+
+test "rendering escapes text that has a stray, and an update keeps the escape" {
+  (text, source) = ("let total\n/// ^^^ x\n", "let total\n/// <|^^^ x\n")
+  style = each(Style.all)
+  expect marked.render_file(File.new(text, []), style: style) == source
+  expect parsed(source) == (text, "")
+
+  file = File.new(text, [Span { start: 18, end: 19, label: "r" }])
+  expected = "let total\n/// <|^^^ <|r>x<|/>\n"
+  expect marked.render_file(file, style: style) == expected
+  expect marked.update_file(source, file, _ => true, style: style) == expected
+}
