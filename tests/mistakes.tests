@@ -86,6 +86,16 @@ test "every three fragments after a caret are read alike, when one is the closin
   }
 }
 
+test "every four pieces before a caret are read as the plain reader reads them" {
+  set_time_limit(120s)
+  comment = each("//", "/*", "", "~", "é\u{200b}", "|<")
+  pieces = [comment, "/", "*", "~", "é", "a", " ", "\t", "\u{a0}", "\u{200b}", "<|>", "<|"]
+  for seed in 0..pieces.size.pow(4) {
+    lead = [0, 1, 2, 3].map(place => pieces[seed / pieces.size.pow(place) % pieces.size]).join("")
+    expect_plain_reading("let total = 1\n{lead}^ x", Notation { comment })
+  }
+}
+
 test "a fixture with a slip in it is read as the plain reader reads it" (
   seed: u64,
   length: Length,

@@ -193,12 +193,15 @@ fn printed(text: Str) -> Text {
   shown.join("")
 }
 
-// Marks before the first caret don't count, but an escape does.
+fn is_plain(c: Char) -> Bool { c == '\t' or printed("{c}") == "{c}" }
+
+// Marks and strays before the first caret don't count, but an escape does.
 fn is_caret_line(line: Line, notation: Notation) -> Bool {
   var rest: Str = line.body, lead = ""
   while eat_token(edit rest) is some(token) and token is not :escaped(_) {
     if token is :plain("^") {
-      return printed(lead).trim() == printed(notation.comment).trim()
+      gap = printed(lead).trim().strip_prefix(printed(notation.comment).trim()) else return false
+      return gap.char_list().all(c => " ~{notation.comment}".char_list().has(c))
     }
 
     if token is :plain(more) { lead.add(more) }
@@ -226,7 +229,12 @@ fn read_carets(whole: Line, notation: Notation) -> (List<Run>, Text) fails Refus
   lead = whole.body.cut('^').0
   if lead.find_bytes("<|") is some(at) { fail whole.refusal(whole.body[at..]) }
   if lead.trim_chars(blanks) != notation.comment {
-    (plain, _) = unicode.split_prefix_where(lead, c => c == '\t' or printed("{c}") == "{c}")
+    if lead.trim_start_chars(blanks).strip_prefix(notation.comment) is some(gap)
+        and gap.char_list().all(is_plain) {
+      fail whole.refusal(whole.body[lead.size - gap.size..].trim_start_chars(blanks))
+    }
+
+    (plain, _) = unicode.split_prefix_where(lead, is_plain)
     fail whole.refusal(whole.body[plain.size..])
   }
 

@@ -2,7 +2,9 @@
 // If such a line were text, a comparison would pass without the span that its author expects.
 
 import marked { File, Notation, ParseError, Span, Style }
-import ./helpers { parsed }
+import random
+import ./author { Length, typed }
+import ./helpers { inserted, parsed }
 
 const above = "let total = 1\n"
 
@@ -49,4 +51,30 @@ test "rendering escapes text that has a stray, and an update keeps the escape" {
   expected = "let total\n/// <|^^^ <|r>x<|/>\n"
   expect marked.render_file(file, style: style) == expected
   expect marked.update_file(source, file, _ => true, style: style) == expected
+}
+
+// This doesn't rest on the plain reader, which could share a wrong idea of a caret line.
+test "any caret line that gains strays is refused, unless it's escaped" (
+  seed: u64,
+  length: Length,
+) {
+  author = typed(seed, length)
+  var rng = random.new(seed)
+  notation = author.notation
+  strays = "~{notation.comment}".char_list()
+  for (start, _) in author.caret_lines {
+    after_sign = author.source.skip(start, ascii_set(" \t")) + notation.comment.size
+    line = author.source[..start].count("\n") + 1
+    var source = author.source, first = author.source.size
+    for _ in 0..3 {
+      at = after_sign + rng.below(source[after_sign..].find_or_end('^') + 1)
+      source = inserted(source, at, "{strays[rng.below(strays.size)]}")
+      first = min(first, at)
+      column = first - start + 1
+      expect marked.parse(source, notation) fails ParseError { line, column, .. }
+
+      lead = source[start..].cut('^').0
+      expect marked.render_file(File.new("{lead}^ x", []), notation) == "{lead}<|^ x"
+    }
+  }
 }
