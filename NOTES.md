@@ -11,7 +11,7 @@
 4. If I render any valid spans and parse the result, I get the same text and spans, including empty
    ones.
 5. Whatever begins like a mark or a caret line, and isn't one, is refused with its line and column.
-   It never passes for text.
+   It never passes for text. Nor does a line with strays before its carets, unless it's escaped.
 6. My test never passes by accident: a comparison fails on any difference, and asking for the one
    span or cursor with a label fails if there are none or several.
 7. An updated fixture parses to the same files and texts, with exactly my inputs and the actual
@@ -31,12 +31,12 @@
 - A closing sign ends a caret line's comment even between a label's quotes. So if a label would have
   that sign in it, as a caret line spells it, all of its line's new spans are written inline.
 - A missing closing sign, or text after it, is reported ahead of any other mistake on its caret line,
-  except a mark or an unseen character before the first caret.
+  except a mark, an unseen character or a stray before the first caret, which come in that order.
 - The text's own comments aren't followed, so a caret line may be drawn inside one of several lines.
 - A blank line is a content line, so carets don't look past it.
 - A line is a caret line even if marks, invisible characters or unusual spaces stand before its first
-  caret, and is then refused. Only `<|^` makes it text. Such a character can't hide a later run in a
-  label either, unless the label is in quotes.
+  caret, and is then refused. Only an escape, of that caret or before it, makes it text. Such a
+  character can't hide a later run in a label either, unless the label is in quotes.
 - Text is kept byte for byte, with its indentation and its LF or CR LF. A lone CR doesn't end a line.
 - If a fixture ends with a caret line that has no line ending, its text has no final one either.
 - A mark may stand between a CR and its LF, unless that line ending is then taken off.

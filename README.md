@@ -70,6 +70,10 @@ let total = total + 1
   needs quotes if it begins with `"`, has a `<|` or has a word that begins with `^`.
 - Any other `<|` in the text, a range that isn't closed, carets past their line and a mark on a
   caret line are errors. So is lining up carets with anything but plain spaces and tabs.
+- A *stray* is a `~` or any character of the comment sign. A line with only strays, spaces and tabs
+  between its comment sign and its first caret is an error, as `/// ^^^ x` and `//  ~~^~ x` are.
+  `<|^` makes it text. **Any other comment is text, with no span and no error,** so `// --^ x`,
+  `/// a ^ b` and `//  ~~~~ x` check nothing.
 - For another language, pass `Notation { comment: "#", tab_width: 8 }` to any of the `marked.`
   calls. The defaults are `//` and 4.
 
@@ -191,8 +195,9 @@ doesn't fit, is only tested. Below, a content line is any line but a caret line,
   That it never has to panic is tested, on generated fixtures and on short jumbles of marks.
 
 **Only tested**
-- Telling content from caret lines, headers and `<|no newline>`, when reading and when writing.
-  Sharing marks out among lines and lines among files, and a file's last line ending.
+- Telling content from caret lines, headers and `<|no newline>`, when reading and when writing. That
+  includes refusing or escaping a line with strays.
+- Sharing marks out among lines and lines among files, and a file's last line ending.
 - Caret columns, when carets are refused, and when the renderer chooses them.
 - That adding a cursor, a range or a caret line to a fixture moves no other mark. NOTES.md says
   where one can't be added.

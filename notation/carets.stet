@@ -34,18 +34,25 @@ pub data Run { from: Int, to: Int, written_at: Size }
 pub data CaretLine { runs: List<Run>, label: Text }
 
 pub fn is_caret_line(body: Str, notation: Notation) -> Bool {
-  after_comment = body.trim_start_chars(blanks).strip_prefix(notation.comment) else return false
+  after_comment = after_comment_sign(body, notation) else return false
   after_comment.trim_start_chars(blanks).starts_with("^")
 }
 
-// Whether a person would take this for a caret line, even if `is_caret_line` doesn't.
-pub fn looks_like_caret_line(clean: Str, notation: Notation) -> Bool {
-  caret = clean.find('^') else return false
-  as_seen(clean[..caret]).trim() == as_seen(notation.comment).trim()
+fn after_comment_sign(body: Str, notation: Notation) -> Str? {
+  body.trim_start_chars(blanks).strip_prefix(notation.comment)
 }
 
-// Returns the mark or unseen character that keeps a line from being the caret line that it looks
-// like. As text, `//<|>^ a` would silently lose its span.
+// Whether a person would take this for a caret line, even if `is_caret_line` doesn't. It may have
+// strays after its comment sign, which are `~` and that sign's own characters, as in `/// ~~^`.
+pub fn looks_like_caret_line(clean: Str, notation: Notation) -> Bool {
+  caret = clean.find('^') else return false
+  lead = as_seen(clean[..caret])
+  gap = lead.trim().strip_prefix(as_seen(notation.comment).trim()) else return false
+  gap.chars.all(c => c is ' ' | '~' or notation.comment.chars.has(c))
+}
+
+// Returns the mark, unseen character or stray that keeps a line from being the caret line that it
+// looks like. As text, `//<|>^ a` would silently lose its span.
 pub fn find_disguise(line: Line, notation: Notation) -> Mistake? {
   lead = line.body[..try line.body.find('^')]
   if not looks_like_caret_line(marks.text_before_escape(line.body), notation) { return none }
@@ -53,9 +60,16 @@ pub fn find_disguise(line: Line, notation: Notation) -> Mistake? {
     return Mistake { problem: :mark_on_caret_line, at: line.start + offset }
   }
 
-  (plain, _) = unicode.split_prefix_where(lead, c => c is ' ' | '\t' or not is_unseen(c))
+  if after_comment_sign(lead, notation) is some(gap) and gap.chars.all(is_plain) {
+    stray = lead.skip(lead.size - gap.size, blanks)
+    return Mistake { problem: :stray_before_carets, at: line.start + stray }
+  }
+
+  (plain, _) = unicode.split_prefix_where(lead, is_plain)
   Mistake { problem: :unseen_before_carets, at: line.start + plain.size }
 }
+
+fn is_plain(c: Char) -> Bool { c is ' ' | '\t' or not is_unseen(c) }
 
 fn is_unseen(c: Char) -> Bool {
   if c is '!'..='~' { return false }

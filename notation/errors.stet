@@ -13,6 +13,7 @@ pub table Problem        | message: Str {
   mark_on_caret_line     | "a caret line can't hold a mark. If this line is text, write <|^ for ^"
   mark_in_label          | "a caret line can't hold a mark. Put a label that has <| in quotes"
   unseen_before_carets   | "only spaces and tabs can line up carets. If this is text, write <|^ for ^"
+  stray_before_carets    | "this can't come before carets. If this line is text, write <|^ for ^"
   unclosed_comment       | "this caret line has no closing sign. If it's text, write <|^ for ^"
   text_after_comment     | "only spaces and tabs may follow a caret line's first closing sign"
   no_line_above          | "these carets have no content line above them in their file"

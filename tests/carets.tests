@@ -70,7 +70,7 @@ test "the comment sign can be changed, or left out" {
 }
 
 test "other comments are text, and so is one whose caret is escaped" {
-  text = each("// a ^ b\n", "x // ^\n", "/// ^\n", "^^^\n", "//\n")
+  text = each("// a ^ b\n", "x // ^\n", "/// a ^\n", "^^^\n", "//\n")
   expect parsed(text) == (text, "")
   expect parsed("// <|^[a-z]+$") == ("// ^[a-z]+$", "")
 }

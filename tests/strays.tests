@@ -1,7 +1,7 @@
 // A stray is a `~` or a character of the comment sign, between that sign and a line's first caret.
 // If such a line were text, a comparison would pass without the span that its author expects.
 
-import marked { File, Notation, ParseError, Span, Style }
+import marked { File, Notation, ParseError, Problem, Span, Style }
 import random
 import ./author { Length, typed }
 import ./helpers { inserted, parsed }
@@ -30,6 +30,20 @@ test "a line with a stray is refused, by parsing and by a comparison" {
     column,
     ..,
   }
+}
+
+test "a mark is reported first, then an unseen character, and then a stray" {
+  (line, problem, column) = each(
+    ("//~\u{200b}<|>^", Problem.mark_on_caret_line, 5),
+    ("<|>/// ^", :mark_on_caret_line, 1),
+    ("//~\u{200b}^", :unseen_before_carets, 4),
+    ("\u{a0}/// ^", :unseen_before_carets, 1),
+    ("/// ^", :stray_before_carets, 3),
+    ("//\t~^<|>", :stray_before_carets, 4),
+  )
+
+  expect marked.parse(line) fails ParseError { problem, line: 1, column }
+  expect problem.message.ends_with("text, write <|^ for ^")
 }
 
 test "a comment is text if it has no caret, or anything else before it" {
