@@ -77,6 +77,25 @@ let total = total + 1
 - For another language, pass `Notation { comment: "#", tab_width: 8 }` to any of the `marked.`
   calls. The defaults are `//` and 4.
 
+### Your own text can be read as a mark
+
+Nothing can tell these from marks, so there's no error. They're left out of the clean text, and
+**an update deletes them from your source** if their label is a result's. Escape them:
+
+```text
+Your text            Is read as                          Write this
+// ^ see above       a caret line, labeled "see above"   // <|^ see above
+s = "<|endoftext|>"  a cursor, labeled "endoftext"       s = "<||endoftext|>"
+a <|> b              a cursor, not Haskell's operator    a <||> b
+```
+
+Rendering a text with no spans escapes all of it. So do that to any code that you paste, in the
+fixture's notation, and add your marks afterward:
+
+```stet
+source = marked.render_file(marked.File.new(pasted, []), notation)
+```
+
 ### Comments that have to be closed
 
 For CSS, pass `Notation { comment: "/*", closing: "*/" }`, and for HTML,

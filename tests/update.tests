@@ -80,6 +80,19 @@ test "an escape comes or goes only where it has to" {
   expect updated("a<|old|><|^^<|^", [(3, 3, "r")]) == "a<|^^<|r|><|^"
 }
 
+test "text that reads as a result is deleted, unless rendering has escaped it" {
+  expect updated("let ab = cd\n// ^ see above\n", []) == "let ab = cd\n"
+  expect updated(`s = "<|endoftext|>"`, []) == `s = ""`
+
+  (pasted, escaped) = each(
+    ("s = \"<|endoftext|>\"\n// ^ see above\n", "s = \"<||endoftext|>\"\n// <|^ see above\n"),
+    ("a <|> b", "a <||> b"),
+  )
+
+  expect marked.render_file(marked.File.new(pasted, []), style: each(Style.all)) == escaped
+  expect updated(escaped, []) == escaped
+}
+
 test "a caret gains an escape if a new mark splits the one that made its line text" {
   notation = Notation { comment: "<\u{200b}|" }
   found = actual("<|| ^", [(1, 1, "r")], notation)
