@@ -108,6 +108,36 @@ test "a line keeps inline marks if a label, its quotes or an escape would end th
   expect marked.render(marked.parse(source, notation), notation, :carets) == source
 }
 
+const ocaml = Notation { comment: "(*", closing: "*)" }
+
+test "a label that would open another comment is inline, with all of its line's new spans" {
+  source = each(`let <|"a (* b">abc<|/>`, "le<|x>t<|/> <|(*>abc<|/>") + "\n"
+  file = marked.parse_file(source, ocaml)
+  expect marked.render_file(file, ocaml, :carets) == source
+  expect marked.update_file("let abc\n", file, _ => true, ocaml, :carets) == source
+}
+
+test "an author's caret line that opens another comment is read, and an update keeps it" {
+  source = "let abc\n(*  ^^^ a (* b *)\n"
+  file = linted([(4, 7, "a (* b")], "let abc\n")
+  expect marked.parse_file(source, ocaml) == file
+  expect marked.update_file(source, file, _ => true, ocaml, :carets) == source
+
+  with_more = linted([(4, 7, "a (* b"), (4, 7, "x")], "let abc\n")
+  expect marked.update_file(source, with_more, _ => true, ocaml, :carets)
+    == "{source}(*  ^^^ x *)\n"
+}
+
+test "a label that has the comment sign is drawn if either sign is empty" {
+  (notation, label, line) = each(
+    (Notation {}, "a // b", "//  ^^^ a // b"),
+    (Notation { comment: "", closing: ";" }, "x", "    ^^^ x ;"),
+  )
+
+  expect marked.render_file(linted([(4, 7, label)], "let abc\n"), notation, :carets)
+    == "let abc\n{line}\n"
+}
+
 const two_runs = "{rule}/*  ^^^^  ^^^ x  */\n"
 
 test "an update keeps how an old comment was closed, and closes a new one" {
