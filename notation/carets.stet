@@ -201,7 +201,9 @@ pub fn find_caret_to_escape(clean: Str, notation: Notation) -> Size? {
 // the comment.
 pub fn draw(line: Line, spans: [Span], notation: Notation) -> List<Text>? {
   claim if not notation.closing.is_empty() and result is some(bodies) {
-    every body in bodies { is_whole_comment(body, notation.closing) }
+    every body in bodies {
+      is_whole_comment(body, notation.closing) and not opens_again(body, notation)
+    }
   }
 
   first = spans.first() else return []
@@ -295,6 +297,14 @@ spec fn closes_at(body: [u8], closing: [u8], at: Int) -> Bool {
 // Whether a caret line's comment stays on one line, and ends just where that does.
 spec fn is_whole_comment(body: [u8], closing: [u8]) -> Bool {
   not body.has('\n') and closes_at(body, closing, body.size - closing.size)
+}
+
+// Whether another comment begins between a line's first caret and the closing sign that ends it.
+// Where comments nest, that would leave one open.
+spec fn opens_again(body: [u8], notation: Notation) -> Bool {
+  notation.comment.size > 0 and any at in body.find_or_end('^')..body.size - notation.closing.size {
+    appears_at(body, notation.comment, at)
+  }
 }
 
 // Whether a label can stand after carets without quotes.

@@ -119,15 +119,17 @@ test "spans on an indented line's characters get carets" (seed: u64) {
 test "with a closing sign, any label of two pieces is inline or in one whole comment" {
   set_time_limit(120s)
   closing = each("//", "|#", ">", "<", `"`, `""`, `\`, `n"`, "日", "\u{3000}")
-  notation = Notation { closing }
+  comment = each("//", "#|", `"#`, `\n`)
+  notation = Notation { comment, closing }
   for left in pieces {
     for right in pieces {
       file = File.new("abc", [Span { start: 2, end: 3, label: left + right }])
       source = marked.render_file(file, notation, :carets)
       expect reader.read(source, notation) == [Meant { name: "", text: "abc", spans: file.spans }]
 
-      left_open = marked.render_file(file, style: :carets)
-      if left_open.trim_prefix("abc\n//^").contains(closing) {
+      left_open = marked.render_file(file, Notation { comment }, :carets)
+      spelled = left_open.trim_prefix("abc\n{comment}^")
+      if spelled.contains(closing) or spelled.contains(comment) {
         expect source == marked.render_file(file)
       } else {
         expect source == "{left_open} {closing}"
