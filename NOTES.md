@@ -1,8 +1,7 @@
 # Notes
 
 ## Open questions about the spec
-- Should a label that has the opening sign be written inline too? Comments are taken not to nest, so
-  `(* ^ a (* b *)` is drawn. That's one whole comment in Pascal, but OCaml would leave it open.
+None.
 
 ## Rules that must always hold
 1. Every position that I get is in the clean text, and never splits a character.
@@ -20,7 +19,7 @@
 9. In an update, a line that loses no mark and gains none stays byte for byte, unless it would then
    be misread or refused.
 10. With a closing sign, every caret line that's written for me is one whole comment, which ends at
-    the end of its line.
+    the end of its line, even where comments nest.
 
 ## Other rules
 - A mark can only be added in a content line's text. Between a label's quotes it's part of the label,
@@ -28,8 +27,8 @@
 - A range can't cross one that has its label and number, or when either is closed by `<|/>`: the
   marks are read as nested, or refused.
 - The order in which a program reports its spans doesn't matter, but how often it reports one does.
-- A closing sign ends a caret line's comment even between a label's quotes. So if a label would have
-  that sign in it, as a caret line spells it, all of its line's new spans are written inline.
+- Whether a label has the comment sign or the closing sign in it, and so is written inline, goes by how
+  a caret line would spell it, with any quotes and escapes.
 - A missing closing sign, or text after it, is reported ahead of any other mistake on its caret line,
   except a mark, an unseen character or a stray before the first caret, which come in that order.
 - The text's own comments aren't followed, so a caret line may be drawn inside one of several lines.

@@ -112,6 +112,11 @@ a { colr: red }
   Other comments are text, whether or not they close on their line.
 - A caret line that's written for you ends with one space and the closing sign.
 - Quotes don't hide a closing sign, so mark a label that has one inline. `render` and `update` do.
+- Comments may nest, as OCaml's `(*` and `*)` do. So unless either sign is empty, a label that has the
+  comment sign is written inline too. For either sign, so are all of its line's new spans. If you
+  write `(* ^ a (* b *)` yourself, it's read as usual, and an update keeps it.
+- No other rule of any language is followed. `<!-- ^ use --force -->` is drawn, though XML bans `--`
+  in a comment.
 
 ## The calls
 
@@ -183,8 +188,8 @@ doesn't fit, is only tested. Below, a content line is any line but a caret line,
   name. So does a caret line's label, unless it's spelled with the closing sign in it.
 - Adding a closing sign to a caret line and taking it off leaves the carets and the label as they were.
 - With a closing sign, each new caret line is one line, whose comment closes at its very end and not
-  in its label. That it begins with the comment sign, and gets into the fixture as it was drawn, is
-  only tested.
+  in its label. No other comment opens between its first caret and that closing sign. That it begins
+  with the comment sign, and gets into the fixture as it was drawn, is only tested.
 - Splitting a text into lines loses no byte, and cuts at each LF and nowhere else.
 
 **Proved, about a line once the parser has decided what kind it is**

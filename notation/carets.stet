@@ -198,7 +198,7 @@ pub fn find_caret_to_escape(clean: Str, notation: Notation) -> Size? {
 
 // Returns a caret line for each of the spans, which are sorted and begin on this line. Returns none
 // if carets can't point at one of them exactly, it's too far to the right, or its label would end
-// the comment.
+// the comment or leave it open.
 pub fn draw(line: Line, spans: [Span], notation: Notation) -> List<Text>? {
   claim if not notation.closing.is_empty() and result is some(bodies) {
     every body in bodies {
@@ -215,12 +215,19 @@ pub fn draw(line: Line, spans: [Span], notation: Notation) -> List<Text>? {
   var drawn = List<Text>()
   for span in spans {
     (from, to) = try measured.columns_of(span.start - line.start, span.end - line.start)
-    if to > max_drawn_columns { return none }
-    body = "{lead}{" ".repeat(from - lead_width)}{"^".repeat(to - from)}{spell_label(span.label)}"
+    label = spell_label(span.label)
+    if to > max_drawn_columns or would_nest(label, notation) { return none }
+    body = "{lead}{" ".repeat(from - lead_width)}{"^".repeat(to - from)}{label}"
     drawn.push(try add_closing(body, notation.closing))
   }
 
   drawn
+}
+
+// Whether a spelled label would begin a comment that needs a closing sign of its own, as in OCaml.
+fn would_nest(label: Str, notation: Notation) -> Bool {
+  Notation { comment, closing, .. } = notation
+  not comment.is_empty() and not closing.is_empty() and label.contains(comment)
 }
 
 // Ends a caret line's comment. Returns none if it has ended already, which quotes can't prevent.
