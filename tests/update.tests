@@ -136,6 +136,26 @@ test "of too many duplicates, those that begin first stay" {
   expect updated(`<|"r"><|r>a<|/><|/r>`, [(0, 1, "r")]) == `<|"r">a<|/r>`
 }
 
+test "a new duplicate begins after the old ones, so it's the one to go again" {
+  (source, span, expected) = each(
+    (
+      `let <|unused><|"shadowed">x<|/><|/>`,
+      Span { start: 4, end: 5, label: "shadowed" },
+      `let <|unused><|"shadowed"><|shadowed>x<|/><|/><|/>`,
+    ),
+    (`<|b|><|"a"|>`, Span { start: 0, end: 0, label: "a" }, `<|b|><|"a"|><|a|>`),
+    (`<|"a"|><|b|><|a><|/>`, Span { start: 0, end: 0, label: "a" }, `<|"a"|><|b|><|a><|/><|a|>`),
+    (`<|b><|"a"|>x<|/>`, Span { start: 0, end: 0, label: "a" }, `<|b><|"a"|><|a|>x<|/>`),
+    (`<|"b"|><|a|>`, Span { start: 0, end: 0, label: "b" }, `<|"b"|><|a|><|b|>`),
+  )
+
+  style = each(Style.all)
+  file = marked.parse_file(source)
+  expect marked.update_file(source, file.with_spans(file.spans + [span]), is_result, style: style)
+    == expected
+  expect marked.update_file(expected, file, is_result, style: style) == source
+}
+
 const two_files = "\n<|file \"a\">\nlet a\n<|file b>\nlet <|r>b<|/>\n"
 
 test "headers stay, with whatever precedes the first" {
