@@ -120,6 +120,61 @@ test "results that are added and taken out leave no trace" (
   expect updated(source, author.files, author.notation, style) == author.source
 }
 
+// The author's marks seldom meet. These all stand around two letters, in any order, and their
+// quotes tell them from any that an update adds.
+fn crowded_marks(edit rng: random.Rng) -> Text {
+  var source = "", open = List<Text>()
+  for letter in ["x", "y", ""] {
+    while rng.below(4) > 0 or letter == "" and not open.is_empty() {
+      label = [`""`, `"a"`, `"red"`, `"z"`][rng.below(4)]
+      match rng.below(if open.is_empty() { 3 } else { 6 }) {
+        0 => source.add("<|{label}|>")
+        1 | 2 => {
+          tag = label + ["", "", "#2"][rng.below(3)]
+          source.add("<|{tag}>")
+          open.push(tag)
+        }
+        3 => {
+          tag = copy open[rng.below(open.size)]
+          source.add("<|/{tag}>")
+          _ = open.remove(open.find_last_where(it => it == tag) else panic("it's open"))
+        }
+        else => {
+          source.add("<|/>")
+          _ = open.pop()
+        }
+      }
+    }
+
+    source.add(letter)
+  }
+
+  source
+}
+
+test "duplicates of inline results come and go, and the author's marks stay" (
+  seed: u64,
+  style: Style,
+) {
+  var rng = random.new(seed)
+  notation = Notation {}
+  for _ in 0..20 {
+    source = crowded_marks(edit rng)
+    file = reader.read(source, notation)[0]
+    doubled = Meant {
+      ..file,
+      spans: file.spans.flat_map(span => List.filled(1 + rng.below(3), span)),
+    }
+
+    expect updated(updated(source, [doubled], notation, style), [file], notation, style) == source
+
+    // Other new results may cross an old range, whose `<|/>` then gains its label.
+    with_more = Meant { ..file, spans: doubled.spans + draw_results(edit rng, file) }
+    restored = updated(updated(source, [with_more], notation, style), [file], notation, style)
+    expect only_names_closing_marks(source, restored)
+  }
+}
+
 test "a source without marks is updated as it's rendered" (
   seed: u64,
   length: Length,
