@@ -20,6 +20,8 @@ None.
    be misread or refused.
 10. With a closing sign, every caret line that's written for me is one whole comment, which ends at
     the end of its line, even where comments nest.
+11. If I add a duplicate of an inline result by an update, and take it out by another, my own inline
+    marks stay.
 
 ## Other rules
 - A mark can only be added in a content line's text. Between a label's quotes it's part of the label,
@@ -52,14 +54,15 @@ None.
 ### Updates
 - Where two files' names differ, the error names the source's file, unless the actual results have
   that one elsewhere and the source lacks theirs. A single file counts as a fixture of one file.
-- A new inline duplicate begins after any old inline one.
+- A new inline duplicate begins after every old inline one, in whatever order the old marks stand. If
+  its usual place is too early, a range goes just inside the last of them, and a cursor just after it.
 - A stale run of carets becomes spaces if a later run on its line stays, and otherwise goes with the
   blanks before it. A caret line with no run left goes whole.
 - A line's first new span decides the indent of its new caret lines.
 - A new caret line ends as its content line does. Where that has no ending, and around a new
   `<|no newline>`, the endings are those that rendering writes.
 - Where old marks at one offset aren't in rendering's order, new ones go where no old one has to change.
-- A new range takes a number only if it crosses one that has its label and no number. It takes the
-  lowest from 2 that its label doesn't have in that file.
+- A new range takes a number only if its marks cross those of one that has its label and no number.
+  It takes the lowest from 2 that its label doesn't have in that file.
 - A `<|/>` that has to gain its label spells it as rendering does.
 - An escape or a `<|no newline>` that's no longer needed stays, as does the emptied line above it.

@@ -59,12 +59,13 @@ fn list_steps(outer_first: [InlineSpan]) -> List<Step> {
   }
 
   kept.sort_by(step => step.written?.at else panic("each of these is in the source"))
-  interleave(kept, added)
+  interleave(kept, added, outer_first)
 }
 
-// Merges by rank, and keeps each list's order. An author's marks at one offset needn't be in order
-// of rank. A new range then opens early and closes late, so as not to cross what it could enclose.
-fn interleave(kept: [Step], added: [Step]) -> List<Step> {
+// Merges by rank, and keeps the old marks' order, which at one offset needn't be that of their
+// ranks. A new range then opens early and closes late, so as not to cross what it could enclose.
+// But no new span begins before an old duplicate, or a later update would keep the wrong one.
+fn interleave(kept: [Step], added: [Step], spans: [InlineSpan]) -> List<Step> {
   var highest_so_far = kept.map(step => step.rank), lowest_to_come = kept.map(step => step.rank)
   for i in 1..kept.size {
     highest_so_far[i] = max(highest_so_far[i], highest_so_far[i - 1])
@@ -74,16 +75,59 @@ fn interleave(kept: [Step], added: [Step]) -> List<Step> {
     lowest_to_come[i - 1] = min(lowest_to_come[i - 1], lowest_to_come[i])
   }
 
-  var backward = List<Step>(), end = kept.size
+  late = find_late_spans(kept, highest_so_far, spans)
+  var slotted = List<(Int, Step)>(), end = kept.size
   for step in reverse added {
-    ranks = if step.event is :closes { lowest_to_come[..end] } else { highest_so_far[..end] }
-    slot = ranks.partition_point(rank => rank < step.rank)
-    backward.append(kept[slot..end].reversed())
-    backward.push(step)
-    end = slot
+    if late.get(spans[step.index].span) is some(original) {
+      slotted.push((original.slot_for_duplicate(step.event), step))
+    } else {
+      ranks = if step.event is :closes { lowest_to_come[..end] } else { highest_so_far[..end] }
+      end = ranks.partition_point(rank => rank < step.rank)
+      slotted.push((end, step))
+    }
   }
 
-  kept[..end] + backward.reversed()
+  slotted.sort_by(((slot, step)) => (slot, step.rank))
+  var merged = List<Step>(), done = 0
+  for (slot, step) in slotted {
+    merged.extend(kept[done..slot])
+    merged.push(step)
+    done = slot
+  }
+
+  merged + kept[done..]
+}
+
+// An old span that begins after a mark of a higher rank, with the places of its own marks among the
+// old ones. A cursor's two are the same.
+type LateSpan { index: Int, first: Int, last: Int }
+
+// Of several duplicates, this finds the one that begins last.
+fn find_late_spans(
+  kept: [Step],
+  highest_so_far: [Int],
+  spans: [InlineSpan],
+) -> Map<Span, LateSpan> {
+  var late = Map<Span, LateSpan>()
+  for place, Step { event, index, rank, .. } in kept {
+    span = spans[index].span
+    if event is :closes {
+      if edit late.get(span) is some(found) and found.index == index { found.last = place }
+    } else if highest_so_far[place] > rank {
+      late[span] = LateSpan { index, first: place, last: place }
+    }
+  }
+
+  late
+}
+
+// A range goes just inside its duplicate, where it can't change what any old `<|/>` closes.
+fn LateSpan.slot_for_duplicate(self, event: Event) -> Int {
+  match event {
+    :opens => @first + 1
+    :closes => @last
+    :stands => @last + 1
+  }
 }
 
 // Returns each span's tag. A new number is the lowest from 2 that its label doesn't have yet.

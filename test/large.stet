@@ -70,6 +70,10 @@ fn main() {
 
   try_shape("duplicate cursors", with_spans(line, _ => Span { start: 4, end: 4, label: "here" }))
 
+  unordered = "<|z><|a>x<|/><|/>".repeat(count / 2)
+  twice = each_file(marked.parse(unordered), spans => spans + spans)
+  update("duplicates of marks that are out of order", unordered, twice, Notation {}, :inline)
+
   runs = "{long_line}{long_line}  \n//{"^ ".repeat(2 * count)}run\n"
   every_other = with_spans(marked.parse_file(runs).text, index => {
     Span { start: 4 * index + 2, end: 4 * index + 3, label: "run" }
