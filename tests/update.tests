@@ -115,6 +115,27 @@ test "a line keeps its ending, or its lack of one" {
   expect updated(expected, [], style) == source
 }
 
+test "a last line gains a CR LF only if the source has line endings, and they're all CR LF" {
+  (source, start, expected) = each(
+    ("let a\r\nlet b", 11, "let a\r\nlet b\r\n//  ^ r"),
+    ("<|file a>\r\nlet b", 4, "<|file a>\r\nlet b\r\n//  ^ r"),
+    ("let a", 4, "let a\n//  ^ r"),
+    ("\nlet a\r\nlet b", 12, "\nlet a\r\nlet b\n//  ^ r"),
+    ("<|file a>\nlet a\r\nlet b", 11, "<|file a>\nlet a\r\nlet b\n//  ^ r"),
+    ("let a\r<|>\nlet b", 11, "let a\r<|>\nlet b\n//  ^ r"),
+  )
+
+  expect updated(source, [(start, start + 1, "r")]) == expected
+}
+
+expect marked.render(actual("let a\r\nlet b", [(11, 12, "r")]), style: :carets)
+  == "let a\r\nlet b\n//  ^ r"
+
+test "a new <|no newline> in a CR LF source has CR LF on both sides" {
+  expect updated("<|file a>\r\nx\r\n<|file b>\r\ny\r\n", [(3, 3, "eof")], each(Style.all))
+    == "<|file a>\r\nx\r\n<|eof|>\r\n<|no newline>\r\n<|file b>\r\ny\r\n"
+}
+
 test "a label that ends with a CR keeps it when its line gains an ending" {
   expect updated("abc\n//^ a\r", [(2, 3, "a\r"), (2, 3, "r")]) == "abc\n//^ a\r\r\n//^ r"
 }
