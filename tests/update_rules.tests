@@ -187,6 +187,29 @@ test "a source without marks is updated as it's rendered" (
     == marked.render(actual, author.notation, style)
 }
 
+test "every line ending that an update adds to a CR LF source is CR LF" (
+  seed: u64,
+  length: Length,
+  style: Style,
+) {
+  author = typed(seed, length)
+  var source = author.source.replace("\r\n", "\n").replace("\n", "\r\n")
+  if each(false, true) { source = source.trim_suffix("\r\n") }
+  if not source.has('\n') { return }
+
+  wanted = changed(seed, reader.read(source, author.notation))
+  source = updated(source, wanted, author.notation, style)
+  expect reader.read(source, author.notation) == wanted
+
+  // A result may begin or end between an old CR and its LF, and then its mark has to stand there.
+  split = wanted.sum(file => {
+    ends = Set.of(file.spans.flat_map(span => [span.start, span.end]))
+    ends.count(at => file.text[at..].starts_with("\n"))
+  })
+
+  expect source.count("\n") == source.count("\r\n") + split
+}
+
 const pieces: List<Text> = [
   "abc",
   "<",
