@@ -22,6 +22,7 @@ None.
     the end of its line, even where comments nest.
 11. If I add a duplicate of an inline result by an update, and take it out by another, my own inline
     marks stay.
+12. Every line ending that an update adds to a CR LF source is CR LF.
 
 ## Other rules
 - A mark can only be added in a content line's text. Between a label's quotes it's part of the label,
@@ -60,7 +61,9 @@ None.
   blanks before it. A caret line with no run left goes whole.
 - A line's first new span decides the indent of its new caret lines.
 - A new caret line ends as its content line does. Where that has no ending, and around a new
-  `<|no newline>`, the endings are those that rendering writes.
+  `<|no newline>`, the endings are CR LF in a CR LF source, and otherwise those that rendering writes.
+- A result that begins or ends between a CR and its LF is marked there, even in a CR LF source. That
+  line then ends with a bare LF, so the source no longer counts as a CR LF one.
 - Where old marks at one offset aren't in rendering's order, new ones go where no old one has to change.
 - A new range takes a number only if its marks cross those of one that has its label and no number.
   It takes the lowest from 2 that its label doesn't have in that file.

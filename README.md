@@ -145,6 +145,8 @@ a { colr: red }
 - **What goes.** Any other result loses its marks. A caret line goes when it has no run left.
 - **What's added.** With `style: :carets`, a line's new spans get caret lines below its old ones, if
   carets can show them all and the updated line has no inline mark or escape. Otherwise they go inline.
+  A new inline duplicate begins after your own inline ones, so a later update takes it out first.
+- **Line endings.** If the source has line endings and they're all CR LF, so is each one that's added.
 - **Anything else** changes only where it would be misread or refused. A `<|/>` that a new range
   crosses gains its label, a `<|` that a deleted mark had split gains an escape, and a file's last
   line may gain or lose a line ending, or gain a `<|no newline>`.
@@ -226,8 +228,8 @@ doesn't fit, is only tested. Below, a content line is any line but a caret line,
 - That adding a cursor, a range or a caret line to a fixture moves no other mark. NOTES.md says
   where one can't be added.
 - That an update keeps the spelling of what stays, including an old caret line's closing sign, and
-  leaves alone a line that loses no mark and gains none. Which duplicates stay, and where and how
-  new marks are written.
+  leaves alone a line that loses no mark and gains none. Which duplicates stay, where and how new
+  marks are written, and which line endings are added.
 - Which problem, file or label an error names, and its line and column.
 - The diff, and size: 100,000 spans or files, in fixtures of up to 6 MB. A span with a short label
   adds at most 1 KB when it's rendered, besides any closing sign. An update that replaces 100,000

@@ -17,13 +17,21 @@ pub fn update(source: Str, wanted: Fixture, notation: Notation, style: Style) ->
     fails Mistake {
   all = parser.split_lines(source)
   sections = parser.split_sections(all)
+  new_ending = choose_ending(all)
   var out: Text = source[..sections[0].header?.start else 0]
   for index, section in sections {
     is_last = index == sections.size - 1
-    out.add(update_section(source, section, wanted.files[index], is_last, notation, style))
+    file = wanted.files[index]
+    out.add(update_section(source, section, file, is_last, new_ending, notation, style))
   }
 
   out
+}
+
+// Returns the ending to add wherever a content line has none to copy.
+fn choose_ending(all: [Line]) -> Text {
+  has_crlf = all.any(line => line.ending == "\r\n")
+  if has_crlf and all.all(line => line.ending != "\n") { "\r\n" } else { "\n" }
 }
 
 fn update_section(
@@ -31,6 +39,7 @@ fn update_section(
   section: Section,
   wanted: File,
   is_last: Bool,
+  new_ending: Str,
   notation: Notation,
   style: Style,
 ) -> Text fails Mistake {
@@ -52,12 +61,13 @@ fn update_section(
     )
 
     if blocks.get(index) is some(block) {
-      out.add(block.rewrite(line, content, changes.stale, layout.caret_lines[index], notation))
+      drawn = layout.caret_lines[index]
+      out.add(block.rewrite(line, content, changes.stale, drawn, new_ending, notation))
     } else if not content.is_empty() {
       // The source has no line for the empty one that follows the text's last line ending.
-      end_line(edit out, "\n")
+      end_line(edit out, new_ending)
       out.add(content)
-      if not is_last { out.add("\n{headers.no_newline}\n") }
+      if not is_last { out.add("{new_ending}{headers.no_newline}{new_ending}") }
     }
   }
 
@@ -130,11 +140,12 @@ fn Block.rewrite(
   content: Str,
   stale: Set<Size>,
   drawn: [Text],
+  new_ending: Str,
   notation: Notation,
 ) -> Text {
   // A text's last line has no ending, but in the source it may have one that the parser takes off.
   taken_off = if clean.ending.is_empty() { @content.ending } else { "" }
-  usual_ending = clean.ending + taken_off
+  usual_ending = if @content.ending.is_empty() { new_ending } else { clean.ending + taken_off }
 
   kept = @caret_lines.filter_map(line => (try carets.erase(line, stale, notation), line.ending))
   var out: Text = content, held_ending = taken_off
