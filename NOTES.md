@@ -1,7 +1,9 @@
 # Notes
 
 ## Open questions about the spec
-None.
+- Should an author's caret line outlive a duplicate that an update wrote inline? Under a line that has
+  an inline mark, a caret line's new duplicate goes inline. It's then the first in the source, so a
+  later update keeps it and deletes the caret line. Rule 11 only covers inline results.
 
 ## Rules that must always hold
 1. Every position that I get is in the clean text, and never splits a character.
