@@ -67,6 +67,11 @@ test "other comments are text, whether or not they close on their line" {
   expect marked.render(marked.parse(source, css), css, :carets) == source
 }
 
+test "a caret line may be drawn inside the text's own comment" {
+  file = linted([(8, 11, "typo")], "/* a\n   teh b\n*/\n")
+  expect marked.render_file(file, css, :carets) == "/* a\n   teh b\n/* ^^^ typo */\n*/\n"
+}
+
 test "an HTML comment is indented like its line" {
   file = linted([(11, 14, "bad")], "<p>\n  <img src=\"a.png\">\n</p>\n")
   expect marked.render_file(file, Notation { comment: "<!--", closing: "-->" }, :carets) == """
@@ -94,6 +99,12 @@ test "the closing sign comes before the line's ending, and inline marks have non
   file = linted([(4, 5, "r")], text)
   expect marked.render_file(file, css, style) == expected
   expect marked.update_file(text, file, _ => true, css, style) == expected
+}
+
+test "a comment that's added under a CR LF source's last line follows a CR LF" {
+  source = "a \{\r\n    colr: red }"
+  expect marked.update_file(source, linted([(9, 13, "typo")], source), _ => true, css, :carets)
+    == "{source}\r\n/*  ^^^^ typo */"
 }
 
 test "a line keeps inline marks if a label, its quotes or an escape would end the comment" {

@@ -31,6 +31,15 @@ test "a result that's reported once too often or too seldom is a mismatch" {
   expect marked.compare_file(sample, actual, is_result) fails Mismatch { .. }
 }
 
+test "an unlabeled caret line checks nothing, unless the empty label is a result's" {
+  (source, actual) = ("let a\n//  ^\n", File.new("let a\n", []))
+  expect marked.compare_file(source, actual, is_result, style: :carets) succeeds
+  expect marked.compare_file(source, actual, _ => true, style: :carets) fails Mismatch {
+    expected: source,
+    actual: "let a\n",
+  }
+}
+
 test "a comparison uses the notation that was asked for" {
   (source, actual) = ("ab\n#^ old\n", File.new("ab\n", [Span { start: 1, end: 2, label: "new" }]))
   expect marked.compare_file(

@@ -67,6 +67,19 @@ test "rendering escapes text that has a stray, and an update keeps the escape" {
   expect marked.update_file(source, file, _ => true, style: style) == expected
 }
 
+test "a dash is a stray in an HTML comment" {
+  html = Notation { comment: "<!--", closing: "-->" }
+  text = "<img src=\"a\">\n<!-- --^ x -->\n"
+  expect marked.parse(text, html) fails ParseError {
+    problem: :stray_before_carets,
+    line: 2,
+    column: 6,
+  }
+
+  expect marked.render_file(File.new(text, []), html, :carets)
+    == "<img src=\"a\">\n<!-- --<|^ x -->\n"
+}
+
 // This doesn't rest on the plain reader, which could share a wrong idea of a caret line.
 test "any caret line that gains strays is refused, unless it's escaped" (
   seed: u64,

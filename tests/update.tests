@@ -74,6 +74,11 @@ test "a new range may cross an old one" {
   expect updated("<|r>ab<|/r>c", [(0, 2, "r"), (1, 3, "r")]) == "<|r>a<|r#2>b<|/r>c<|/r#2>"
 }
 
+test "a new range takes a number if its marks cross an old one's, though the spans only touch" {
+  expect updated("<|r>a<|s><|/r>b<|/s>", [(0, 1, "r"), (1, 2, "r"), (1, 2, "s")])
+    == "<|r>a<|r#2><|s><|/r>b<|/s><|/r#2>"
+}
+
 test "an escape comes or goes only where it has to" {
   expect updated("a <<|r|>| b", []) == "a <|| b"
   expect updated("a <|| b", [(3, 3, "r")]) == "a <<|r|>| b"
@@ -136,6 +141,16 @@ test "a new <|no newline> in a CR LF source has CR LF on both sides" {
     == "<|file a>\r\nx\r\n<|eof|>\r\n<|no newline>\r\n<|file b>\r\ny\r\n"
 }
 
+test "a last header in a CR LF source gains a CR LF" {
+  source = "<|file a>\r\nx\r\n<|file b>"
+  found = marked.parse("<|file a>\nx\r\n<|file b>\n<|r|>")
+  expect marked.update(source, found, is_result, style: :carets) == "{source}\r\n<|r|>"
+}
+
+test "a result between a CR and its LF is marked there, and the same update still adds CR LF" {
+  expect updated("a\r\nlet b", [(2, 2, "cr"), (7, 8, "r")]) == "a\r<|cr|>\nlet b\r\n//  ^ r"
+}
+
 test "a label that ends with a CR keeps it when its line gains an ending" {
   expect updated("abc\n//^ a\r", [(2, 3, "a\r"), (2, 3, "r")]) == "abc\n//^ a\r\r\n//^ r"
 }
@@ -155,6 +170,12 @@ test "of too many duplicates, those that begin first stay" {
   expect updated(source, [(4, 5, "r")]) == "let <|r>a<|/>\n"
   expect updated(source, [(4, 5, "r"), (4, 5, "r")]) == source
   expect updated(`<|"r"><|r>a<|/><|/r>`, [(0, 1, "r")]) == `<|"r">a<|/r>`
+}
+
+test "a caret line goes ahead of a duplicate that an update wrote inline" {
+  doubled = updated("let a<|>\n//  ^ r\n", [(4, 5, "r"), (4, 5, "r")])
+  expect doubled == "let <|r>a<|/><|>\n//  ^ r\n"
+  expect updated(doubled, [(4, 5, "r")]) == "let <|r>a<|/><|>\n"
 }
 
 test "a new duplicate begins after the old ones, so it's the one to go again" {
