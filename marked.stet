@@ -11,16 +11,16 @@ import ./core/files
 import ./core/fixtures
 import ./core/positions
 import ./core/results
-import ./notation/carets
+import ./notation/columns
+import ./notation/comments
 import ./notation/errors
 import ./notation/parser
 import ./notation/renderer
-import ./notation/columns
 import ./notation/updater
 
 pub type TabWidth = columns.TabWidth
 
-pub type CommentSign = carets.CommentSign
+pub type CommentSign = comments.CommentSign
 
 pub type Span = files.Span
 pub type File = files.File
@@ -32,7 +32,7 @@ pub type InvalidFiles = fixtures.InvalidFiles
 pub type LookupError = files.LookupError
 pub type DifferentFile = results.DifferentFile
 pub type NotAResult = results.NotAResult
-pub type Notation = carets.Notation
+pub type Notation = comments.Notation
 pub type Style = renderer.Style
 pub type ParseError = errors.ParseError
 pub type Problem = errors.Problem

@@ -5,7 +5,8 @@ import scan
 import ./core/files { File }
 import ./core/fixtures { Fixture }
 import ./marked
-import ./notation/carets { CommentSign, Notation }
+import ./notation/carets
+import ./notation/comments { CommentSign, Notation }
 import ./notation/draft { Draft }
 import ./notation/headers
 import ./notation/lines { Line }
@@ -78,7 +79,7 @@ pub fn caret_label_reads_back(label: Str) -> Bool {
   spelled = carets.spell_label(label)
   proof names.quotes_read_back(label, [])
   var scanner = scan.new(spelled)
-  scanner.skip_while(carets.blanks)
+  scanner.skip_while(comments.blanks)
   prove label.is_empty() or scanner.rest == spelled.bytes[1..]
 
   not spelled.has('\n')

@@ -3,29 +3,17 @@
 import scan { Scanner }
 import unicode
 import ../core/files { Span }
-import ./columns { Columns, TabWidth }
+import ./columns { Columns }
+import ./comments { CommentSign, Notation, blanks }
 import ./errors { Mistake, Problem }
 import ./lines { Line }
 import ./marks
 import ./names
-
-pub const blanks = ascii_set(" \t")
+import ./unseen
 
 // Carets are only drawn in this many columns. Each caret line is padded out to its span, so without
 // a limit, the matches in a minified file would take gigabytes.
 const max_drawn_columns = 1_000
-
-// A sign that held one of these could be taken for a part of a caret line or of a mark.
-pub type CommentSign = Text
-  where it.bytes.all(c => c > ' ' and c != '^') and not it.contains(marks.sign)
-
-// How caret lines are written. Parse a fixture with the same notation that rendered it.
-pub data Notation {
-  comment: CommentSign = "//",
-  // The sign that ends a comment, such as `*/`. It's empty if there's none.
-  closing: CommentSign = "",
-  tab_width: TabWidth = 4,
-}
 
 // Adjacent carets, in the columns from `from` up to `to`. `written_at` is an offset in the fixture.
 pub data Run { from: Int, to: Int, written_at: Size }
@@ -46,8 +34,8 @@ fn after_comment_sign(body: Str, notation: Notation) -> Str? {
 // strays after its comment sign, which are `~` and that sign's own characters, as in `/// ~~^`.
 pub fn looks_like_caret_line(clean: Str, notation: Notation) -> Bool {
   caret = clean.find('^') else return false
-  lead = as_seen(clean[..caret])
-  gap = lead.trim().strip_prefix(as_seen(notation.comment).trim()) else return false
+  lead = unseen.as_seen(clean[..caret])
+  gap = lead.trim().strip_prefix(unseen.as_seen(notation.comment).trim()) else return false
   gap.chars.all(c => c is ' ' | '~' or notation.comment.chars.has(c))
 }
 
@@ -60,41 +48,13 @@ pub fn find_disguise(line: Line, notation: Notation) -> Mistake? {
     return Mistake { problem: :mark_on_caret_line, at: line.start + offset }
   }
 
-  if after_comment_sign(lead, notation) is some(gap) and gap.chars.all(is_plain) {
+  if after_comment_sign(lead, notation) is some(gap) and gap.chars.all(unseen.is_plain) {
     stray = lead.skip(lead.size - gap.size, blanks)
     return Mistake { problem: :stray_before_carets, at: line.start + stray }
   }
 
-  (plain, _) = unicode.split_prefix_where(lead, is_plain)
+  (plain, _) = unicode.split_prefix_where(lead, unseen.is_plain)
   Mistake { problem: :unseen_before_carets, at: line.start + plain.size }
-}
-
-fn is_plain(c: Char) -> Bool { c is ' ' | '\t' or not is_unseen(c) }
-
-fn is_unseen(c: Char) -> Bool {
-  if c is '!'..='~' { return false }
-  c.is_space() or unicode.is_default_ignorable(c) or unicode.category(c) is :control
-}
-
-// Returns a text with a plain space for each kind of gap, and without its invisible characters.
-fn as_seen(text: Str) -> Text {
-  claim if text.starts_with("^") { result.starts_with("^") }
-  claim if has_caret_after_blank(text) { result.contains(" ^") }
-
-  var seen = ""
-  for c in text.chars {
-    invariant if text.starts_with("^") { (seen.bytes + _rest.bytes).starts_with("^") }
-    invariant if has_caret_after_blank(text) { has_caret_after_blank(seen.bytes + _rest.bytes) }
-
-    if not is_unseen(c) {
-      seen.push_char(c)
-    } else if c.is_space() or unicode.char_width(c) > 0 {
-      seen.push(' ')
-    }
-  }
-
-  proof without_tabs_a_blank_is_a_space(seen)
-  seen
 }
 
 // Reads a line that `is_caret_line` has accepted.
@@ -167,7 +127,7 @@ pub fn read_label(edit scanner: Scanner) -> Text fails Problem {
 
   // Without quotes, no word that begins with a caret passes for a part of the label.
   claim if not written.starts_with(`"`)
-      and (written.starts_with("^") or has_caret_after_blank(written)) {
+      and (written.starts_with("^") or unseen.has_caret_after_blank(written)) {
     fails :carets_after_label
   }
 
@@ -185,9 +145,9 @@ pub fn read_label(edit scanner: Scanner) -> Text fails Problem {
 
 // In `// ^ a  ^ b`, the author meant two spans, and would silently get one labeled "a  ^ b".
 fn has_later_carets(label: Str) -> Bool {
-  claim if label.starts_with("^") or has_caret_after_blank(label) { result }
+  claim if label.starts_with("^") or unseen.has_caret_after_blank(label) { result }
 
-  seen = as_seen(label)
+  seen = unseen.as_seen(label)
   seen.starts_with("^") or seen.contains(" ^")
 }
 
@@ -321,19 +281,6 @@ spec fn is_bare(label: Str) -> Bool {
     and label[label.size - 1] is not ' ' | '\t'
     and not has_later_carets(label)
     and not label.contains(marks.sign)
-}
-
-spec fn has_caret_after_blank(text: [u8]) -> Bool {
-  any at in 1..text.size { text[at] == '^' and text[at - 1] is ' ' | '\t' }
-}
-
-proof fn without_tabs_a_blank_is_a_space(text: [u8]) {
-  require not text.has('\t')
-  claim if has_caret_after_blank(text) { text.contains(" ^") }
-
-  prove every at in 1..text.size {
-    if text[at] == '^' and text[at - 1] == ' ' { appears_at(text, " ^", at - 1) }
-  }
 }
 
 proof fn no_controls_means_no_lf(label: Str) { claim label.has_controls() or not label.has('\n') }

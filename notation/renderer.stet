@@ -4,7 +4,8 @@ part proofs/renderer
 
 import ../core/files { File, Span }
 import ../core/fixtures { Fixture }
-import ./carets { Notation }
+import ./carets
+import ./comments { Notation }
 import ./headers
 import ./items { Item }
 import ./lines { Line }

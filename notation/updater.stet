@@ -2,7 +2,8 @@
 
 import ../core/files { File, Span }
 import ../core/fixtures { Fixture }
-import ./carets { Notation }
+import ./carets
+import ./comments { Notation }
 import ./draft { Draft }
 import ./errors { Mistake }
 import ./headers
