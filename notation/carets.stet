@@ -1,7 +1,6 @@
 // The spelling of caret lines, which are comments such as `//  ^^^ label` or `/* ^ label */`.
 
 import scan { Scanner }
-import unicode
 import ../core/files { Span }
 import ./columns { Columns }
 import ./comments { CommentSign, Notation, blanks }
@@ -21,43 +20,7 @@ pub data Run { from: Int, to: Int, written_at: Size }
 // Each run is a span of its own, and they share the label.
 pub data CaretLine { runs: List<Run>, label: Text }
 
-pub fn is_caret_line(body: Str, notation: Notation) -> Bool {
-  after_comment = after_comment_sign(body, notation) else return false
-  after_comment.trim_start_chars(blanks).starts_with("^")
-}
-
-fn after_comment_sign(body: Str, notation: Notation) -> Str? {
-  body.trim_start_chars(blanks).strip_prefix(notation.comment)
-}
-
-// Whether a person would take this for a caret line, even if `is_caret_line` doesn't. It may have
-// strays after its comment sign, which are `~` and that sign's own characters, as in `/// ~~^`.
-pub fn looks_like_caret_line(clean: Str, notation: Notation) -> Bool {
-  caret = clean.find('^') else return false
-  lead = unseen.as_seen(clean[..caret])
-  gap = lead.trim().strip_prefix(unseen.as_seen(notation.comment).trim()) else return false
-  gap.chars.all(c => c is ' ' | '~' or notation.comment.chars.has(c))
-}
-
-// Returns the mark, unseen character or stray that keeps a line from being the caret line that it
-// looks like. As text, `//<|>^ a` would silently lose its span.
-pub fn find_disguise(line: Line, notation: Notation) -> Mistake? {
-  lead = line.body[..try line.body.find('^')]
-  if not looks_like_caret_line(marks.text_before_escape(line.body), notation) { return none }
-  if lead.find_bytes(marks.sign) is some(offset) {
-    return Mistake { problem: :mark_on_caret_line, at: line.start + offset }
-  }
-
-  if after_comment_sign(lead, notation) is some(gap) and gap.chars.all(unseen.is_plain) {
-    stray = lead.skip(lead.size - gap.size, blanks)
-    return Mistake { problem: :stray_before_carets, at: line.start + stray }
-  }
-
-  (plain, _) = unicode.split_prefix_where(lead, unseen.is_plain)
-  Mistake { problem: :unseen_before_carets, at: line.start + plain.size }
-}
-
-// Reads a line that `is_caret_line` has accepted.
+// Reads a line that `line_kinds.is_caret_line` has accepted.
 pub fn read(line: Line, notation: Notation) -> CaretLine fails Mistake {
   var scanner = scan.new(strip_closing(line, notation.closing)), runs = List<Run>()
   scanner.skip_while(blanks)
@@ -149,11 +112,6 @@ fn has_later_carets(label: Str) -> Bool {
 
   seen = unseen.as_seen(label)
   seen.starts_with("^") or seen.contains(" ^")
-}
-
-// Returns the offset of the caret that has to be escaped, if a clean line looks like a caret line.
-pub fn find_caret_to_escape(clean: Str, notation: Notation) -> Size? {
-  if looks_like_caret_line(clean, notation) { clean.find('^') } else { none }
 }
 
 // Returns a caret line for each of the spans, which are sorted and begin on this line. Returns none

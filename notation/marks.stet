@@ -48,16 +48,6 @@ pub fn read(edit scanner: Scanner) -> Mark fails Problem {
   if is_closing { :close(tag) } else { :open(tag) }
 }
 
-// Returns a line's text without its marks, as far as its first escape or mistake.
-pub fn text_before_escape(body: Str) -> Text {
-  var scanner = scan.new(body), text = ""
-  loop {
-    text.add(scanner.eat_until_text(sign))
-    if not scanner.eat(sign) or read_escape(edit scanner) is not none { return text }
-    _ = read(edit scanner) catch _ { return text }
-  }
-}
-
 // Writes text so that no part of it is taken for a mark.
 pub fn escape(text: Str) -> Text {
   claim items.reads_as(result, items.plain(text))

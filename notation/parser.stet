@@ -7,6 +7,7 @@ import ./comments { Notation }
 import ./draft { Draft }
 import ./errors { Mistake }
 import ./headers
+import ./line_kinds
 import ./lines { Line }
 
 // The lines of one file, below its header.
@@ -71,15 +72,18 @@ pub fn read_section(section: Section, notation: Notation) -> Draft fails Mistake
       }
 
       draft.drop_last_ending(line.start)
-    } else if carets.is_caret_line(line.body, notation) {
-      draft.add_carets(carets.read(line, notation), notation.tab_width)
+      continue
+    }
 
-      // A fixture that stops at its carets has the text that it had before they were added.
-      if line.ending.is_empty() { draft.drop_last_ending(line.start) }
-    } else if carets.find_disguise(line, notation) is some(mistake) {
-      fail mistake
-    } else {
-      draft.add_content(line)
+    match line_kinds.classify(line, notation) {
+      :text => draft.add_content(line)
+      :disguised(mistake) => fail mistake
+      :carets => {
+        draft.add_carets(carets.read(line, notation), notation.tab_width)
+
+        // A fixture that stops at its carets has the text that it had before they were added.
+        if line.ending.is_empty() { draft.drop_last_ending(line.start) }
+      }
     }
   }
 

@@ -8,6 +8,7 @@ import ./carets
 import ./comments { Notation }
 import ./headers
 import ./items { Item }
+import ./line_kinds
 import ./lines { Line }
 import ./marks
 import ./placing { PlacedMark }
@@ -70,8 +71,8 @@ pub fn lay_out(
 
     // Counting is enough, since `draw` refuses a span that starts here and ends on a later line.
     closes_earlier_span = on_line(ends, line, end => end).size > starting.size
-    needs_escape =
-      line.body.contains(marks.sign) or carets.looks_like_caret_line(line.body, notation)
+    needs_escape = line.body.contains(marks.sign)
+      or line_kinds.find_caret_to_escape(line.body, notation) is not none
     is_marked = not on_line(marked, line, offset => offset).is_empty()
     may_draw = style is :carets and not (closes_earlier_span or needs_escape or is_marked)
 
@@ -96,7 +97,7 @@ pub fn render_content(line: Line, placed: [PlacedMark], notation: Notation) -> T
     == placing.with_marks(line.body.bytes + line.ending.bytes, line.start, placed)
 
   text = line.body + line.ending
-  caret = carets.find_caret_to_escape(line.body, notation)
+  caret = line_kinds.find_caret_to_escape(line.body, notation)
   var out = "", written = 0
   for index, PlacedMark { offset, mark } in placed {
     // What's been written so far reads back as the text and marks so far, whatever comes next.

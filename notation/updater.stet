@@ -7,6 +7,7 @@ import ./comments { Notation }
 import ./draft { Draft }
 import ./errors { Mistake }
 import ./headers
+import ./line_kinds
 import ./lines { Line }
 import ./marks
 import ./parser { Section }
@@ -124,7 +125,7 @@ type Block { content: Line, caret_lines: List<Line> = [] }
 fn split_blocks(section: Section, notation: Notation) -> List<Block> {
   var blocks = List<Block>()
   for line in section.body {
-    if carets.is_caret_line(line.body, notation) {
+    if line_kinds.is_caret_line(line.body, notation) {
       blocks[blocks.size - 1].caret_lines.push(line)
     } else if not headers.is_no_newline(line.body) {
       blocks.push(Block { content: line })
@@ -174,7 +175,7 @@ fn write_content(line: Line, spelled: [SpelledMark], escaped: [Int], notation: N
   content = insert_marks(line, spelled, escaped)
 
   // A new mark may have split an escaped sign, which was all that made this line text.
-  if carets.find_caret_to_escape(marks.text_before_escape(content), notation) is some(at) {
+  if line_kinds.find_missing_escape(content, notation) is some(at) {
     return insert_marks(line, spelled, [line.start + at] + escaped)
   }
 
