@@ -5,7 +5,8 @@ import scan
 import ./core/files { File }
 import ./core/fixtures { Fixture }
 import ./marked
-import ./notation/carets
+import ./notation/caret_reader
+import ./notation/caret_writer
 import ./notation/comments { CommentSign, Notation }
 import ./notation/draft { Draft }
 import ./notation/headers
@@ -76,7 +77,7 @@ pub fn header_reads_back(name: Str) -> Bool {
 pub fn caret_label_reads_back(label: Str) -> Bool {
   claim succeeds and result
 
-  spelled = carets.spell_label(label)
+  spelled = caret_writer.spell_label(label)
   proof names.quotes_read_back(label, [])
   var scanner = scan.new(spelled)
   scanner.skip_while(comments.blanks)
@@ -84,7 +85,7 @@ pub fn caret_label_reads_back(label: Str) -> Bool {
 
   not spelled.has('\n')
     and not scanner.rest.starts_with("^")
-    and carets.read_label(edit scanner) == label
+    and caret_reader.read_label(edit scanner) == label
 }
 
 // A caret line's closing sign, unless the line has one after its first caret already. It comes off
@@ -94,8 +95,8 @@ pub fn closing_comes_off(body: Str, closing: CommentSign) -> Bool {
   require not body.ends_with(" ") and not body.ends_with("\t")
   claim succeeds and result
 
-  closed = carets.add_closing(body, closing) else return false
-  carets.strip_closing(Line { start: 0, body: closed, ending: "" }, closing) == body
+  closed = caret_writer.add_closing(body, closing) else return false
+  caret_reader.strip_closing(Line { start: 0, body: closed, ending: "" }, closing) == body
 }
 
 // A saved update passes the next comparison. The claims of these calls are only proved for the

@@ -2,7 +2,7 @@
 
 import scan { Scanner }
 import ../core/files { File, Span }
-import ./carets { CaretLine }
+import ./caret_reader { CaretLine }
 import ./columns { Columns, TabWidth }
 import ./errors { Mistake }
 import ./headers

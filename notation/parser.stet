@@ -2,7 +2,7 @@
 
 import ../core/files { File }
 import ../core/fixtures { Fixture }
-import ./carets
+import ./caret_reader
 import ./comments { Notation }
 import ./draft { Draft }
 import ./errors { Mistake }
@@ -79,7 +79,7 @@ pub fn read_section(section: Section, notation: Notation) -> Draft fails Mistake
       :text => draft.add_content(line)
       :disguised(mistake) => fail mistake
       :carets => {
-        draft.add_carets(carets.read(line, notation), notation.tab_width)
+        draft.add_carets(caret_reader.read(line, notation), notation.tab_width)
 
         // A fixture that stops at its carets has the text that it had before they were added.
         if line.ending.is_empty() { draft.drop_last_ending(line.start) }

@@ -4,7 +4,7 @@ part proofs/renderer
 
 import ../core/files { File, Span }
 import ../core/fixtures { Fixture }
-import ./carets
+import ./caret_writer
 import ./comments { Notation }
 import ./headers
 import ./items { Item }
@@ -76,7 +76,7 @@ pub fn lay_out(
     is_marked = not on_line(marked, line, offset => offset).is_empty()
     may_draw = style is :carets and not (closes_earlier_span or needs_escape or is_marked)
 
-    drawn = if may_draw { carets.draw(line, starting, notation) } else { none }
+    drawn = if may_draw { caret_writer.draw(line, starting, notation) } else { none }
     if drawn is none { layout.inline_spans.extend(starting) }
     layout.caret_lines.push(drawn else [])
   }

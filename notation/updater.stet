@@ -2,7 +2,7 @@
 
 import ../core/files { File, Span }
 import ../core/fixtures { Fixture }
-import ./carets
+import ./caret_writer
 import ./comments { Notation }
 import ./draft { Draft }
 import ./errors { Mistake }
@@ -149,7 +149,8 @@ fn Block.rewrite(
   taken_off = if clean.ending.is_empty() { @content.ending } else { "" }
   usual_ending = if @content.ending.is_empty() { new_ending } else { clean.ending + taken_off }
 
-  kept = @caret_lines.filter_map(line => (try carets.erase(line, stale, notation), line.ending))
+  kept =
+    @caret_lines.filter_map(line => (try caret_writer.erase(line, stale, notation), line.ending))
   var out: Text = content, held_ending = taken_off
   for (body, ending) in kept + drawn.map(body => (body, usual_ending[..])) {
     out.add(held_ending)
