@@ -30,6 +30,14 @@ pub spec fn recorded(placed: [PlacedMark]) -> Recorded? {
 // At one offset, ranges close first and open last, so that neighbors don't seem to overlap.
 pub type Event = closes | stands | opens
 
+// One mark, before it's spelled. `offset` is in the clean text, and `index` is that of its span.
+pub data Step { offset: Int, event: Event, index: Int }
+
+// The order that rendering writes marks in, if outer spans have lower indexes than inner ones.
+pub fn Step.sort_key(self) -> (Int, Int, Int) {
+  (@offset, Int(@event), if @event is :closes { -@index } else { @index })
+}
+
 // Returns the marks in the order that they're written.
 pub fn place(spans: [Span]) -> List<PlacedMark> {
   proved require every span in spans { span.start <= span.end }
@@ -47,63 +55,60 @@ pub fn place(spans: [Span]) -> List<PlacedMark> {
 
   outer_first = spans.sorted_by(span => (span.start, -span.end))
   tags = choose_tags(outer_first)
-  events = schedule(outer_first)
+  steps = schedule(outer_first)
 
-  // This is all that the rest of the proof needs to know about the tags and the events.
-  prove is_schedule(outer_first, tags, events)
+  // This is all that the rest of the proof needs to know about the tags and the steps.
+  prove is_schedule(outer_first, tags, steps)
 
   var placed = List<PlacedMark>(), just_opened: Int? = none
   spec var open: [Int] = []
-  for step, (offset, event, index) in events {
-    invariant placed.size == step and every k in 0..step { placed[k].offset == events[k].0 }
+  for position, Step { offset, event, index } in steps {
+    invariant placed.size == position
+      and every k in 0..position { placed[k].offset == steps[k].offset }
 
     // `open` lists the ranges that a reader has open at this point, as indexes in `outer_first`.
-    invariant are_open(open, events, step, outer_first.size)
-    invariant recorded(placed) == some(expected(outer_first, tags, events[..step], open))
+    invariant are_open(open, steps, position, outer_first.size)
+    invariant recorded(placed) == some(expected(outer_first, tags, steps[..position], open))
     invariant if just_opened is some(latest) { open.last() == some(latest) }
 
     mark = choose_mark(event, tags[index], just_opened == index)
     if event is :opens { just_opened = index } else if event is :closes { just_opened = none }
-    proof one_event(outer_first, tags, events, step, open, mark)
+    proof one_step(outer_first, tags, steps, position, open, mark)
     spec open = open_after(open, event, index)
     placed.push(PlacedMark { offset, mark })
   }
 
-  proof nothing_stays_open(outer_first, tags, events, open)
+  proof nothing_stays_open(outer_first, tags, steps, open)
   prove is_permutation(outer_first.map(meaning_of), spans.map(meaning_of))
   placed
 }
 
-// Returns the offset of each mark, what happens there and its span's index, in the order of
-// writing.
-pub fn schedule(outer_first: [Span]) -> List<(Int, Event, Int)> {
+// Returns a step for each of the spans' marks, in the order of writing.
+pub fn schedule(outer_first: [Span]) -> List<Step> {
   proved require every span in outer_first { span.start <= span.end }
 
-  claim are_events_of(result, outer_first, outer_first.size)
+  claim are_steps_of(result, outer_first, outer_first.size)
   claim is_permutation(finished(outer_first, result), outer_first.map(meaning_of))
   claim every l in 0..result.size {
     every k in 0..l { precedes(result[k], result[l]) }
   }
 
-  var events = List<(Int, Event, Int)>()
+  var steps = List<Step>()
   for index, span in outer_first {
-    invariant finished(outer_first, events) == outer_first[..index].map(meaning_of)
+    invariant finished(outer_first, steps) == outer_first[..index].map(meaning_of)
 
     if span.is_empty() {
-      events.push((span.start, :stands, index))
+      steps.push(Step { offset: span.start, event: :stands, index })
     } else {
-      events.push((span.start, :opens, index))
-      events.push((span.end, :closes, index))
+      steps.push(Step { offset: span.start, event: :opens, index })
+      steps.push(Step { offset: span.end, event: :closes, index })
     }
   }
 
-  spec unsorted = events
-  events.sort_by(((offset, event, index)) => {
-    (offset, Int(event), if event is :closes { -index } else { index })
-  })
-
-  proof sorting_keeps_events(outer_first, unsorted, events)
-  events
+  spec unsorted = steps
+  steps.sort_by(step => step.sort_key())
+  proof sorting_keeps_steps(outer_first, unsorted, steps)
+  steps
 }
 
 // A closing mark names its range, unless no other range's mark has come since that one opened.

@@ -44,7 +44,9 @@ pub fn weave(spans: [InlineSpan]) -> List<SpelledMark> {
 
 fn list_steps(outer_first: [InlineSpan]) -> List<Step> {
   var kept = List<Step>(), added = List<Step>()
-  for rank, (offset, event, index) in placing.schedule(outer_first.map(it => it.span)) {
+  for rank, placing.Step { offset, event, index } in placing.schedule(
+    outer_first.map(it => it.span)
+  ) {
     step = Step { offset, event, index, rank }
     InlineSpan { first, closing, .. } = outer_first[index]
     if first is none {

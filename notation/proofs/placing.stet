@@ -36,53 +36,52 @@ spec fn is_covered(by_label: Map<Text, LabelUse>, span: Span, tag: Tag, here: In
   by_label.get(span.label) is some(use) and use.covers(span, tag, here)
 }
 
-// An offset, what happens there, and the index of the span that it happens to.
-type Entry = (Int, Event, Int)
-
-spec fn has_event(events: [Entry], end: Int, event: Event, index: Int) -> Bool {
-  any k in 0..min(end, events.size) { events[k].1 == event and events[k].2 == index }
+spec fn has_step(steps: [Step], end: Int, event: Event, index: Int) -> Bool {
+  any k in 0..min(end, steps.size) { steps[k].event == event and steps[k].index == index }
 }
 
-// Whether these are the events of the first `count` spans, each just once.
-spec fn are_events_of(events: [Entry], spans: [Span], count: Int) -> Bool {
+// Whether these are the steps of the first `count` spans, each just once.
+spec fn are_steps_of(steps: [Step], spans: [Span], count: Int) -> Bool {
   0 <= count <= spans.size
-    and (every entry in events { 0 <= entry.2 < count and is_event_of(entry, spans[entry.2]) })
-    and (every l in 0..events.size {
-      every k in 0..l { events[k] != events[l] }
+    and (every step in steps {
+      0 <= step.index < count and is_step_of(step, spans[step.index])
+    })
+    and (every l in 0..steps.size {
+      every k in 0..l { steps[k] != steps[l] }
     })
     and every i in 0..count {
       if spans[i].start != spans[i].end {
-        has_event(events, events.size, :opens, i) and has_event(events, events.size, :closes, i)
+        has_step(steps, steps.size, :opens, i) and has_step(steps, steps.size, :closes, i)
       }
     }
 }
 
-spec fn is_event_of(entry: Entry, span: Span) -> Bool {
-  match entry.1 {
-    :stands => span.start == span.end and entry.0 == span.start
-    :opens => span.start < span.end and entry.0 == span.start
-    :closes => span.start < span.end and entry.0 == span.end
+spec fn is_step_of(step: Step, span: Span) -> Bool {
+  match step.event {
+    :stands => span.start == span.end and step.offset == span.start
+    :opens => span.start < span.end and step.offset == span.start
+    :closes => span.start < span.end and step.offset == span.end
   }
 }
 
-spec fn precedes(a: Entry, b: Entry) -> Bool {
-  if a.0 != b.0 { return a.0 < b.0 }
-  if a.1 != b.1 { return Int(a.1) < Int(b.1) }
-  if a.1 is :closes { a.2 > b.2 } else { a.2 < b.2 }
+spec fn precedes(a: Step, b: Step) -> Bool {
+  if a.offset != b.offset { return a.offset < b.offset }
+  if a.event != b.event { return Int(a.event) < Int(b.event) }
+  if a.event is :closes { a.index > b.index } else { a.index < b.index }
 }
 
-spec fn is_schedule(spans: [Span], tags: [Tag], events: [Entry]) -> Bool {
+spec fn is_schedule(spans: [Span], tags: [Tag], steps: [Step]) -> Bool {
   is_in_order(spans)
     and are_tags_for(tags, spans)
-    and are_events_of(events, spans, spans.size)
-    and every l in 0..events.size {
-      every k in 0..l { precedes(events[k], events[l]) }
+    and are_steps_of(steps, spans, spans.size)
+    and every l in 0..steps.size {
+      every k in 0..l { precedes(steps[k], steps[l]) }
     }
 }
 
-// The spans that these events complete, in that order.
-spec fn finished(spans: [Span], events: [Entry]) -> [progress.SpanMeaning] {
-  events.filter(entry => entry.1 is not :opens).map(entry => span_at(spans, entry.2))
+// The spans that these steps complete, in that order.
+spec fn finished(spans: [Span], steps: [Step]) -> [progress.SpanMeaning] {
+  steps.filter(step => step.event is not :opens).map(step => span_at(spans, step.index))
 }
 
 spec fn span_at(spans: [Span], index: Int) -> progress.SpanMeaning {
@@ -98,18 +97,18 @@ spec fn range_at(spans: [Span], tags: [Tag], index: Int) -> OpenMeaning {
   OpenMeaning { tag: tag.meaning(), start: span_at(spans, index).start }
 }
 
-spec fn expected(spans: [Span], tags: [Tag], done: [Entry], open: [Int]) -> Recorded {
+spec fn expected(spans: [Span], tags: [Tag], done: [Step], open: [Int]) -> Recorded {
   Recorded { spans: finished(spans, done), open: open.map(index => range_at(spans, tags, index)) }
 }
 
-// Whether `open` lists, in order, the spans that are open after the first `step` events.
-spec fn are_open(open: [Int], events: [Entry], step: Int, count: Int) -> Bool {
+// Whether `open` lists, in order, the spans that are open after the first `position` steps.
+spec fn are_open(open: [Int], steps: [Step], position: Int, count: Int) -> Bool {
   (every q in 0..open.size {
     0 <= open[q] < count and every p in 0..q { open[p] < open[q] }
   })
     and every i in 0..count {
       open.has(i)
-        == (has_event(events, step, :opens, i) and not has_event(events, step, :closes, i))
+        == (has_step(steps, position, :opens, i) and not has_step(steps, position, :closes, i))
     }
 }
 
@@ -121,24 +120,25 @@ spec fn open_after(open: [Int], event: Event, index: Int) -> [Int] {
   }
 }
 
-proof fn sorting_keeps_events(spans: [Span], unsorted: [Entry], events: [Entry]) {
-  require are_events_of(unsorted, spans, spans.size), is_permutation(events, unsorted)
-  claim are_events_of(events, spans, spans.size)
-  claim is_permutation(finished(spans, events), finished(spans, unsorted))
+proof fn sorting_keeps_steps(spans: [Span], unsorted: [Step], steps: [Step]) {
+  require are_steps_of(unsorted, spans, spans.size), is_permutation(steps, unsorted)
+  claim are_steps_of(steps, spans, spans.size)
+  claim is_permutation(finished(spans, steps), finished(spans, unsorted))
 }
 
-proof fn one_event(
+proof fn one_step(
   spans: [Span],
   tags: [Tag],
-  events: [Entry],
-  step: Int,
+  steps: [Step],
+  position: Int,
   open: [Int],
   mark: Mark,
 ) {
-  require is_schedule(spans, tags, events), 0 <= step < events.size
-  require are_open(open, events, step, spans.size)
+  require is_schedule(spans, tags, steps), 0 <= position < steps.size
+  require are_open(open, steps, position, spans.size)
 
-  spec (offset, event, index) = (events[step].0, events[step].1, events[step].2)
+  spec (offset, event, index) =
+    (steps[position].offset, steps[position].event, steps[position].index)
 
   require match event {
     :stands => mark is :cursor(label) and label == tags[index].label
@@ -148,16 +148,16 @@ proof fn one_event(
   }
 
   spec next = open_after(open, event, index)
-  claim are_open(next, events, step + 1, spans.size)
-  claim expected(spans, tags, events[..step], open).after(mark.meaning(), offset)
-    == some(expected(spans, tags, events[..step + 1], next))
+  claim are_open(next, steps, position + 1, spans.size)
+  claim expected(spans, tags, steps[..position], open).after(mark.meaning(), offset)
+    == some(expected(spans, tags, steps[..position + 1], next))
 
-  prove finished(spans, events[..step + 1])
-    == finished(spans, events[..step])
+  prove finished(spans, steps[..position + 1])
+    == finished(spans, steps[..position])
       + if event is :opens { [] } else { [meaning_of(spans[index])] }
-  open_ranges_follow(spans, tags, events, step, open)
+  open_ranges_follow(spans, tags, steps, position, open)
   if event is :closes {
-    closes_its_own_range(spans, tags, events, step, open)
+    closes_its_own_range(spans, tags, steps, position, open)
     if open.find_where(i => i == index) is some(at) {
       ranges = open.map(i => range_at(spans, tags, i))
       prove ranges.find_last_where(range => range.tag == tags[index].meaning()) == some(at)
@@ -166,24 +166,32 @@ proof fn one_event(
   }
 }
 
-proof fn open_ranges_follow(spans: [Span], tags: [Tag], events: [Entry], step: Int, open: [Int]) {
-  require is_schedule(spans, tags, events), 0 <= step < events.size
-  require are_open(open, events, step, spans.size)
+proof fn open_ranges_follow(spans: [Span], tags: [Tag], steps: [Step], position: Int, open: [Int]) {
+  require is_schedule(spans, tags, steps), 0 <= position < steps.size
+  require are_open(open, steps, position, spans.size)
 
-  spec (event, index) = (events[step].1, events[step].2)
-  claim are_open(open_after(open, event, index), events, step + 1, spans.size)
+  spec (event, index) = (steps[position].event, steps[position].index)
+  claim are_open(open_after(open, event, index), steps, position + 1, spans.size)
 
   if event is :opens {
-    prove every i in open { i < index } by { prove has_event(events, step, :opens, i) }
+    prove every i in open { i < index } by { prove has_step(steps, position, :opens, i) }
   }
 }
 
 // No range that opened after this one, and is still open, has its tag.
-proof fn closes_its_own_range(spans: [Span], tags: [Tag], events: [Entry], step: Int, open: [Int]) {
-  require is_schedule(spans, tags, events), 0 <= step < events.size, events[step].1 is :closes
-  require are_open(open, events, step, spans.size)
+proof fn closes_its_own_range(
+  spans: [Span],
+  tags: [Tag],
+  steps: [Step],
+  position: Int,
+  open: [Int],
+) {
+  require is_schedule(spans, tags, steps),
+    0 <= position < steps.size,
+    steps[position].event is :closes
+  require are_open(open, steps, position, spans.size)
 
-  spec index = events[step].2
+  spec index = steps[position].index
   claim open.has(index)
   claim every later in open {
     if later > index { tags[later].meaning() != tags[index].meaning() }
@@ -192,16 +200,16 @@ proof fn closes_its_own_range(spans: [Span], tags: [Tag], events: [Entry], step:
   prove every later in open {
     if later > index { tags[later] != tags[index] }
   } by {
-    prove has_event(events, step, :opens, later) and not has_event(events, step, :closes, later)
+    prove has_step(steps, position, :opens, later) and not has_step(steps, position, :closes, later)
   }
 }
 
-proof fn nothing_stays_open(spans: [Span], tags: [Tag], events: [Entry], open: [Int]) {
-  require is_schedule(spans, tags, events), are_open(open, events, events.size, spans.size)
+proof fn nothing_stays_open(spans: [Span], tags: [Tag], steps: [Step], open: [Int]) {
+  require is_schedule(spans, tags, steps), are_open(open, steps, steps.size, spans.size)
   claim open.size == 0
 
   if open.size > 0 {
-    prove open.has(open[0]) and has_event(events, events.size, :opens, open[0])
+    prove open.has(open[0]) and has_step(steps, steps.size, :opens, open[0])
   }
 }
 
