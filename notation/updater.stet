@@ -7,12 +7,13 @@ import ./comments { Notation }
 import ./draft { Draft }
 import ./errors { Mistake }
 import ./headers
+import ./inline_spans { InlineSpan }
 import ./line_kinds
 import ./lines { Line }
 import ./marks
 import ./parser { Section }
 import ./renderer { Style, on_line }
-import ./weaving { InlineSpan, SpelledMark }
+import ./weaving { SpelledMark }
 
 // `wanted` has to have the source's own files and texts.
 pub fn update(source: Str, wanted: Fixture, notation: Notation, style: Style) -> Text
@@ -50,7 +51,7 @@ fn update_section(
   changes = find_changes(source, found, wanted.spans)
   layout =
     renderer.lay_out(changes.added, clean_lines, notation, style, inline_offsets(changes, found))
-  spelled = weaving.weave(changes.kept_inline + layout.inline_spans.map(InlineSpan.new))
+  spelled = weaving.weave(changes.old_inline + layout.inline_spans.map(InlineSpan.new))
 
   blocks = split_blocks(section, notation)
   var out = if section.header is some(header) { header.body + header.ending } else { "" }
@@ -81,11 +82,7 @@ fn update_section(
 }
 
 // `stale` has the offset in the source where each span that has to go begins.
-type Changes {
-  kept_inline: List<InlineSpan> = [],
-  stale: Set<Size> = Set(),
-  added: List<Span> = [],
-}
+type Changes { old_inline: List<InlineSpan> = [], stale: Set<Size> = Set(), added: List<Span> = [] }
 
 // Of too many duplicates, those that begin first in the source stay.
 fn find_changes(source: Str, found: Draft, wanted: [Span]) -> Changes {
@@ -97,8 +94,8 @@ fn find_changes(source: Str, found: Draft, wanted: [Span]) -> Changes {
     (span, origin) = (found.spans[index], found.origins[index])
     if not take_one(edit unmatched, span) {
       changes.stale.add(origin.at)
-    } else if InlineSpan.written_in(source, span, origin) is some(kept) {
-      changes.kept_inline.push(kept)
+    } else if InlineSpan.read_old(source, span, origin) is some(old_span) {
+      changes.old_inline.push(old_span)
     }
   }
 
@@ -115,7 +112,7 @@ fn take_one(edit counts: Map<Span, Int>, span: Span) -> Bool {
 
 // Returns the offsets in the clean text of the old marks and escaped carets that stay, in order.
 fn inline_offsets(changes: Changes, found: Draft) -> List<Int> {
-  ends = changes.kept_inline.flat_map(kept => [kept.span.start, kept.span.end])
+  ends = changes.old_inline.flat_map(it => [it.span.start, it.span.end])
   (ends + found.escaped_carets).sorted()
 }
 

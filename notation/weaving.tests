@@ -1,3 +1,4 @@
+import ../core/files { Span }
 import ./draft { Draft }
 import ./lines { Line }
 
@@ -7,7 +8,7 @@ fn woven(source: Str, added: [(Int, Int, Str)]) -> Text {
   found.add_content(Line { start: 0, body: source, ending: "" })
   var spans = List<InlineSpan>(), text = found.finish("").text
   for index, span in found.spans {
-    spans.push(InlineSpan.written_in(source, span, found.origins[index]) else panic("it is inline"))
+    spans.push(InlineSpan.read_old(source, span, found.origins[index]) else panic("it is inline"))
   }
 
   for (start, end, label) in added { spans.push(InlineSpan.new(Span { start, end, label })) }
