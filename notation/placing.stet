@@ -7,8 +7,16 @@ import ./items { Item }
 import ./marks { Mark, Tag }
 import ./progress { OpenMeaning, Progress, Recorded, meaning_of }
 
-// `offset` is in the clean text.
-pub data PlacedMark { offset: Int, mark: Mark }
+// `offset` is in the clean text. Only claims need to know which mark the spelling stands for.
+pub data PlacedMark { offset: Int, spelling: Text, mark: ProofOnly<Mark> }
+
+pub fn PlacedMark.new(offset: Int, mark: Mark) -> PlacedMark {
+  PlacedMark { offset, spelling: marks.spell(mark), mark: proof_only(mark) }
+}
+
+pub spec fn are_well_spelled(placed: [PlacedMark]) -> Bool {
+  every it in placed { marks.is_spelling(it.spelling, it.mark.meaning()) }
+}
 
 // A text that begins at the offset `start`, with each of the marks in its place.
 pub spec fn with_marks(text: [u8], start: Int, placed: [PlacedMark]) -> [Item] {
@@ -53,6 +61,8 @@ pub fn place(spans: [Span]) -> List<PlacedMark> {
     spans.any(span => placed.offset == span.start or placed.offset == span.end)
   }
 
+  claim are_well_spelled(result)
+
   outer_first = spans.sorted_by(span => (span.start, -span.end))
   tags = choose_tags(outer_first)
   steps = schedule(outer_first)
@@ -75,7 +85,7 @@ pub fn place(spans: [Span]) -> List<PlacedMark> {
     if event is :opens { just_opened = index } else if event is :closes { just_opened = none }
     proof one_step(outer_first, tags, steps, position, open, mark)
     spec open = open_after(open, event, index)
-    placed.push(PlacedMark { offset, mark })
+    placed.push(PlacedMark.new(offset, mark))
   }
 
   proof nothing_stays_open(outer_first, tags, steps, open)

@@ -1,13 +1,12 @@
 // Writes files and their spans as a fixture that the parser reads back.
 
-part proofs/renderer
-
 import ../core/files { File, Span }
 import ../core/fixtures { Fixture }
 import ./caret_writer
 import ./comments { Notation }
+import ./content
 import ./headers
-import ./items { Item }
+import ./items
 import ./line_kinds
 import ./lines { Line }
 import ./marks
@@ -91,41 +90,14 @@ pub fn on_line<T>(items: [T], line: Line, offset_of: fn(T) -> Int) -> [T] {
   items[from..to]
 }
 
-// Returns a line with its marks and its ending, since a mark may stand between a CR and its LF.
+// Writes a content line, and escapes its first caret if it looks like a caret line.
 pub fn render_content(line: Line, placed: [PlacedMark], notation: Notation) -> Text {
+  proved require placing.are_well_spelled(placed)
   claim items.read(result)
     == placing.with_marks(line.body.bytes + line.ending.bytes, line.start, placed)
 
-  text = line.body + line.ending
-  caret = line_kinds.find_caret_to_escape(line.body, notation)
-  var out = "", written = 0
-  for index, PlacedMark { offset, mark } in placed {
-    // What's been written so far reads back as the text and marks so far, whatever comes next.
-    invariant has_written(out, text, written, line.start, placed[..index])
+  caret =
+    line_kinds.find_caret_to_escape(line.body, notation) else return content.write(line, placed, [])
 
-    (piece, spelled) =
-      (escape_between(text, written, offset - line.start, caret), marks.spell(mark))
-    proof piece_and_mark_follow(out, piece, spelled, text, written, line.start, placed[..index + 1])
-    out.add(piece)
-    out.add(spelled)
-    written = offset - line.start
-  }
-
-  last = escape_between(text, written, text.size, caret)
-  proof last_piece_follows(out, last, text, written, line.start, placed)
-  out + last
-}
-
-// Writes a part of a line. If that includes the offset `caret`, the caret there is escaped too.
-fn escape_between(text: Str, from: Int, to: Int, caret: Size?) -> Text {
-  proved require if caret is some(at) { text.get(at) == some('^') }
-  claim 0 <= from <= to <= text.size and items.reads_as(result, items.plain(text.bytes[from..to]))
-
-  if caret is some(at) and from <= at < to {
-    (before, after) = (marks.escape(text[from..at]), marks.escape(text[at + 1..to]))
-    proof caret_reads_back(before, after, text.bytes[from..to], at - from)
-    "{before}{marks.sign}^{after}"
-  } else {
-    marks.escape(text[from..to])
-  }
+  content.write(line, placed, [line.start + caret])
 }

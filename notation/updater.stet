@@ -4,16 +4,17 @@ import ../core/files { File, Span }
 import ../core/fixtures { Fixture }
 import ./caret_writer
 import ./comments { Notation }
+import ./content
 import ./draft { Draft }
 import ./errors { Mistake }
 import ./headers
 import ./inline_spans { InlineSpan }
 import ./line_kinds
 import ./lines { Line }
-import ./marks
 import ./parser { Section }
+import ./placing { PlacedMark }
 import ./renderer { Style, on_line }
-import ./weaving { SpelledMark }
+import ./weaving
 
 // `wanted` has to have the source's own files and texts.
 pub fn update(source: Str, wanted: Fixture, notation: Notation, style: Style) -> Text
@@ -51,25 +52,25 @@ fn update_section(
   changes = find_changes(source, found, wanted.spans)
   layout =
     renderer.lay_out(changes.added, clean_lines, notation, style, inline_offsets(changes, found))
-  spelled = weaving.weave(changes.old_inline + layout.inline_spans.map(InlineSpan.new))
+  placed = weaving.weave(changes.old_inline + layout.inline_spans.map(InlineSpan.new))
 
   blocks = split_blocks(section, notation)
   var out = if section.header is some(header) { header.body + header.ending } else { "" }
   for index, line in clean_lines {
-    content = write_content(
+    written = write_content(
       line,
-      on_line(spelled, line, mark => mark.offset),
+      on_line(placed, line, mark => mark.offset),
       on_line(found.escaped_carets, line, offset => offset),
       notation,
     )
 
     if blocks.get(index) is some(block) {
       drawn = layout.caret_lines[index]
-      out.add(block.rewrite(line, content, changes.stale, drawn, new_ending, notation))
-    } else if not content.is_empty() {
+      out.add(block.rewrite(line, written, changes.stale, drawn, new_ending, notation))
+    } else if not written.is_empty() {
       // The source has no line for the empty one that follows the text's last line ending.
       end_line(edit out, new_ending)
-      out.add(content)
+      out.add(written)
       if not is_last { out.add("{new_ending}{headers.no_newline}{new_ending}") }
     }
   }
@@ -136,7 +137,7 @@ fn split_blocks(section: Section, notation: Notation) -> List<Block> {
 fn Block.rewrite(
   self,
   clean: Line,
-  content: Str,
+  written: Str,
   stale: Set<Size>,
   drawn: [Text],
   new_ending: Str,
@@ -148,7 +149,7 @@ fn Block.rewrite(
 
   kept =
     @caret_lines.filter_map(line => (try caret_writer.erase(line, stale, notation), line.ending))
-  var out: Text = content, held_ending = taken_off
+  var out: Text = written, held_ending = taken_off
   for (body, ending) in kept + drawn.map(body => (body, usual_ending[..])) {
     out.add(held_ending)
     end_line(edit out, usual_ending)
@@ -169,27 +170,10 @@ fn end_line(edit out: Text, usual_ending: Str) {
 
 // Returns a clean line with its marks and its ending. A sign has only one spelling in text, so a
 // line that has its old marks and escaped carets comes out as it was written.
-fn write_content(line: Line, spelled: [SpelledMark], escaped: [Int], notation: Notation) -> Text {
-  content = insert_marks(line, spelled, escaped)
+fn write_content(line: Line, placed: [PlacedMark], escaped: [Int], notation: Notation) -> Text {
+  written = content.write(line, placed, escaped)
 
   // A new mark may have split an escaped sign, which was all that made this line text.
-  if line_kinds.find_missing_escape(content, notation) is some(at) {
-    return insert_marks(line, spelled, [line.start + at] + escaped)
-  }
-
-  content
-}
-
-fn insert_marks(line: Line, spelled: [SpelledMark], escaped: [Int]) -> Text {
-  // A caret's escape is a sign just before it, and so after any marks that are there.
-  escapes = escaped.map(offset => SpelledMark { offset, spelling: marks.sign })
-  text = line.body + line.ending
-  var out = "", written = 0
-  for SpelledMark { offset, spelling } in (spelled + escapes).sorted_by(mark => mark.offset) {
-    out.add(marks.escape(text[written..offset - line.start]))
-    out.add(spelling)
-    written = offset - line.start
-  }
-
-  out + marks.escape(text[written..])
+  caret = line_kinds.find_missing_escape(written, notation) else return written
+  content.write(line, placed, [line.start + caret] + escaped)
 }

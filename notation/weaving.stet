@@ -1,17 +1,14 @@
 // Spells the inline marks of an updated file. An old mark is one that the source already has, and
 // it keeps its spelling wherever the new ones leave its meaning alone.
 
-import ./inline_spans { InlineSpan }
+import ./inline_spans { InlineSpan, OldMark }
 import ./interleaving
 import ./marks { Tag }
-import ./placing { Step }
-
-// `offset` is in the clean text.
-pub data SpelledMark { offset: Int, spelling: Text }
+import ./placing { PlacedMark, Step }
 
 // Returns the marks of all the spans, in the order that they're written. The old spans have to come
 // first, in the source's order.
-pub fn weave(spans: [InlineSpan]) -> List<SpelledMark> {
+pub fn weave(spans: [InlineSpan]) -> List<PlacedMark> {
   outer_first = spans.sorted_by(it => (it.span.start, -it.span.end, it.span.label[..]))
   steps = interleaving.interleave(outer_first)
   spell(steps, outer_first, choose_tags(steps, outer_first))
@@ -70,21 +67,21 @@ fn find_crossing(steps: [Step], spans: [InlineSpan], tags: [Tag]) -> Set<Int> {
   crossing
 }
 
-fn spell(steps: [Step], spans: [InlineSpan], tags: [Tag]) -> List<SpelledMark> {
-  var spelled = List<SpelledMark>(), just_opened: Int? = none
+fn spell(steps: [Step], spans: [InlineSpan], tags: [Tag]) -> List<PlacedMark> {
+  var placed = List<PlacedMark>(), just_opened: Int? = none
   var opened = List<Int>(), is_closed = List.filled(tags.size, false)
   for Step { offset, event, index } in steps {
     while opened.last() is some(latest) and is_closed[latest] { _ = opened.pop() }
 
     // An old `<|/>` is the only mark that new ones can change the meaning of.
-    spelling = if spans[index].old_mark(event) is some(old_mark)
-        and (old_mark.mark is not :close_latest or opened.last() == index) {
-      old_mark.spelling
+    if spans[index].old_mark(event) is some(OldMark { mark, spelling, .. })
+        and (mark is not :close_latest or opened.last() == index) {
+      placed.push(PlacedMark { offset, spelling, mark: proof_only(mark) })
     } else {
-      marks.spell(placing.choose_mark(event, tags[index], just_opened == index))
+      mark = placing.choose_mark(event, tags[index], just_opened == index)
+      placed.push(PlacedMark.new(offset, mark))
     }
 
-    spelled.push(SpelledMark { offset, spelling })
     if event is :opens {
       just_opened = index
       opened.push(index)
@@ -94,5 +91,5 @@ fn spell(steps: [Step], spans: [InlineSpan], tags: [Tag]) -> List<SpelledMark> {
     }
   }
 
-  spelled
+  placed
 }

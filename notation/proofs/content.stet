@@ -1,6 +1,6 @@
 // Why a written line reads back.
 
-part of renderer
+part of content
 
 // Whether `out` means the text up to `end`, with these marks in it, and stops at the last of them.
 spec fn has_written(out: [u8], text: [u8], end: Int, start: Int, placed: [PlacedMark]) -> Bool {
@@ -59,15 +59,25 @@ proof fn more_text(text: [u8], start: Int, placed: [PlacedMark], from: Int, to: 
     == placing.with_marks(text[..from], start, placed) + items.plain(text[from..to])
 }
 
-proof fn caret_reads_back(before: [u8], after: [u8], text: [u8], at: Int) {
-  require text.get(at) == some('^')
+proof fn text_follows(out: [u8], piece: [u8], text: [u8], from: Int, done: Int, to: Int) {
+  require 0 <= from <= done <= to <= text.size
 
-  spec (left, right) = (items.plain(text[..at]), items.plain(text[at + 1..]))
+  spec (left, right) = (items.plain(text[from..done]), items.plain(text[done..to]))
 
-  require items.reads_as(before, left), items.reads_as(after, right)
+  require items.reads_as(out, left), not out.ends_with("<"), items.reads_as(piece, right)
 
-  claim items.reads_as(before + "<|^".bytes + after, items.plain(text))
+  claim items.reads_as(out + piece, items.plain(text[from..to]))
 
-  items.pieces_join(before, left, "<|^", items.plain("^"))
-  items.pieces_join(before + "<|^".bytes, left + items.plain("^"), after, right)
+  items.pieces_join(out, left, piece, right)
+}
+
+proof fn caret_follows(out: [u8], piece: [u8], text: [u8], from: Int, done: Int, at: Int) {
+  require 0 <= from <= done <= at, text.get(at) == some('^')
+  require items.reads_as(out, items.plain(text[from..done])), not out.ends_with("<")
+  require items.reads_as(piece, items.plain(text[done..at]))
+
+  claim items.reads_as(out + piece + "<|^".bytes, items.plain(text[from..at + 1]))
+
+  text_follows(out, piece, text, from, done, at)
+  items.pieces_join(out + piece, items.plain(text[from..at]), "<|^", items.plain("^"))
 }
