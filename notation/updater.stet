@@ -6,6 +6,7 @@ import ./caret_writer
 import ./comments { Notation }
 import ./content
 import ./draft { Draft }
+import ./endings
 import ./errors { Mistake }
 import ./headers
 import ./inline_spans { InlineSpan }
@@ -21,21 +22,15 @@ pub fn update(source: Str, wanted: Fixture, notation: Notation, style: Style) ->
     fails Mistake {
   all = parser.split_lines(source)
   sections = parser.split_sections(all)
-  new_ending = choose_ending(all)
+  default_ending = endings.choose_default(all)
   var out: Text = source[..sections[0].header?.start else 0]
   for index, section in sections {
     is_last = index == sections.size - 1
     file = wanted.files[index]
-    out.add(update_section(source, section, file, is_last, new_ending, notation, style))
+    out.add(update_section(source, section, file, is_last, default_ending, notation, style))
   }
 
   out
-}
-
-// Returns the ending to add wherever a content line has none to copy.
-fn choose_ending(all: [Line]) -> Text {
-  has_crlf = all.any(line => line.ending == "\r\n")
-  if has_crlf and all.all(line => line.ending != "\n") { "\r\n" } else { "\n" }
 }
 
 fn update_section(
@@ -43,7 +38,7 @@ fn update_section(
   section: Section,
   wanted: File,
   is_last: Bool,
-  new_ending: Str,
+  default_ending: Str,
   notation: Notation,
   style: Style,
 ) -> Text fails Mistake {
@@ -66,12 +61,14 @@ fn update_section(
 
     if blocks.get(index) is some(block) {
       drawn = layout.caret_lines[index]
-      out.add(block.rewrite(line, written, changes.stale, drawn, new_ending, notation))
+      out.add(block.rewrite(line, written, changes.stale, drawn, default_ending, notation))
     } else if not written.is_empty() {
       // The source has no line for the empty one that follows the text's last line ending.
-      end_line(edit out, new_ending)
+      endings.end_last_line(edit out, default_ending)
       out.add(written)
-      if not is_last { out.add("{new_ending}{headers.no_newline}{new_ending}") }
+      if not is_last {
+        out.add("{default_ending}{headers.no_newline}{default_ending}")
+      }
     }
   }
 
@@ -140,32 +137,26 @@ fn Block.rewrite(
   written: Str,
   stale: Set<Size>,
   drawn: [Text],
-  new_ending: Str,
+  default_ending: Str,
   notation: Notation,
 ) -> Text {
-  // A text's last line has no ending, but in the source it may have one that the parser takes off.
-  taken_off = if clean.ending.is_empty() { @content.ending } else { "" }
-  usual_ending = if @content.ending.is_empty() { new_ending } else { clean.ending + taken_off }
+  // `written` only has the clean line's ending, and not one that the parser takes off.
+  var out: Text = written
+  if clean.ending.is_empty() { out.add(@content.ending) }
 
-  kept =
-    @caret_lines.filter_map(line => (try caret_writer.erase(line, stale, notation), line.ending))
-  var out: Text = written, held_ending = taken_off
-  for (body, ending) in kept + drawn.map(body => (body, usual_ending[..])) {
-    out.add(held_ending)
-    end_line(edit out, usual_ending)
-    out.add(body)
-    held_ending = ending
+  for line in @caret_lines {
+    if caret_writer.erase(line, stale, notation) is some(body) { out.add(body + line.ending) }
+  }
+
+  ending = endings.choose_under(clean, @content, default_ending)
+  for body in drawn {
+    endings.end_last_line(edit out, ending)
+    out.add(body + ending)
   }
 
   // If the source stopped without a line ending, it still has to, or its text would gain one.
-  if not (@caret_lines.last() else @content).ending.is_empty() { out.add(held_ending) }
+  if (@caret_lines.last() else @content).ending.is_empty() { endings.drop_last_ending(edit out) }
   out
-}
-
-// Ends the last line if it has no ending, so that another can follow it.
-fn end_line(edit out: Text, usual_ending: Str) {
-  if out.is_empty() or out.ends_with("\n") { return }
-  out.add(if usual_ending == "\r\n" { usual_ending } else { lines.ending_after(out) })
 }
 
 // Returns a clean line with its marks and its ending. A sign has only one spelling in text, so a
