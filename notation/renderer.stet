@@ -54,14 +54,13 @@ pub data Layout { inline_spans: List<Span> = [], caret_lines: List<List<Text>> =
 
 // Carets count the clean line's columns, so under a line that has inline marks or escapes, they'd
 // seem to point at the wrong text. A line therefore gets carets for all of its spans or for none.
-// `marked` has the sorted offsets of any marks and escapes that the text has apart from these
-// spans.
+// In an update, `old_offsets` has the sorted offsets of the inline marks and escapes that stay.
 pub fn lay_out(
   spans: [Span],
   all: [Line],
   notation: Notation,
   style: Style,
-  marked: [Int] = [],
+  old_offsets: [Int] = [],
 ) -> Layout {
   ends = spans.map(span => span.end).sorted()
   var layout = Layout {}
@@ -72,8 +71,8 @@ pub fn lay_out(
     closes_earlier_span = on_line(ends, line, end => end).size > starting.size
     needs_escape = line.body.contains(marks.sign)
       or line_kinds.find_caret_to_escape(line.body, notation) is not none
-    is_marked = not on_line(marked, line, offset => offset).is_empty()
-    may_draw = style is :carets and not (closes_earlier_span or needs_escape or is_marked)
+    has_old_mark = not on_line(old_offsets, line, offset => offset).is_empty()
+    may_draw = style is :carets and not (closes_earlier_span or needs_escape or has_old_mark)
 
     drawn = if may_draw { caret_writer.draw(line, starting, notation) } else { none }
     if drawn is none { layout.inline_spans.extend(starting) }
