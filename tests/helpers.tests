@@ -23,3 +23,20 @@ pub fn found(source: Str, notation: Notation) -> List<Meant> {
 }
 
 pub fn inserted(source: Str, at: Int, mark: Str) -> Text { source[..at] + mark + source[at..] }
+
+// Returns every offset where a span can begin or end.
+pub fn boundaries(text: Str) -> List<Int> {
+  List.filled_by(text.size + 1, at => at).filter(at => text.is_boundary(at))
+}
+
+// Returns every text that's made of `length` pieces, in any order and with any repeats.
+pub fn sequences(pieces: [Text], length: Int) -> List<Text> {
+  var texts: List<Text> = [""]
+  for _ in 0..length {
+    texts = pieces.flat_map(piece => texts.map(text => text + piece))
+  }
+
+  texts
+}
+
+expect sequences(["a", "bc"], 2) == ["aa", "bca", "abc", "bcbc"]

@@ -3,7 +3,7 @@
 import marked { Notation, ParseError, Problem }
 import random
 import ./author { Length, typed }
-import ./helpers { found, inserted }
+import ./helpers { found, inserted, sequences }
 import ./reader
 
 fn expect_plain_reading(source: Str, notation: Notation = Notation {}) {
@@ -89,9 +89,21 @@ test "every three fragments after a caret are read alike, when one is the closin
 test "every four pieces before a caret are read as the plain reader reads them" {
   set_time_limit(120s)
   comment = each("//", "/*", "", "~", "é\u{200b}", "|<")
-  pieces = [comment, "/", "*", "~", "é", "a", " ", "\t", "\u{a0}", "\u{200b}", "<|>", "<|"]
-  for seed in 0..pieces.size.pow(4) {
-    lead = [0, 1, 2, 3].map(place => pieces[seed / pieces.size.pow(place) % pieces.size]).join("")
+  pieces: List<Text> = [
+    comment,
+    "/",
+    "*",
+    "~",
+    "é",
+    "a",
+    " ",
+    "\t",
+    "\u{a0}",
+    "\u{200b}",
+    "<|>",
+    "<|",
+  ]
+  for lead in sequences(pieces, 4) {
     expect_plain_reading("let total = 1\n{lead}^ x", Notation { comment })
   }
 }

@@ -3,6 +3,7 @@
 import marked { File, Fixture, Notation, Span, Style }
 import random
 import ./author { Length, Meant, typed }
+import ./helpers { boundaries }
 import ./reader
 
 const pieces: List<Text> = [
@@ -45,10 +46,6 @@ data FilePlan { name: Picks, text: List<u8>, spans: List<SpanPlan> }
 type FilePlans = List<FilePlan> where it.size <= 3
 
 fn text_from(picks: [u8]) -> Text { picks.map(pick => pieces[Int(pick) % pieces.size]).join("") }
-
-fn boundaries(text: Str) -> List<Int> {
-  List.filled_by(text.size + 1, at => at).filter(at => text.is_boundary(at))
-}
 
 fn file_from(plan: FilePlan) -> File {
   text = text_from(plan.text)

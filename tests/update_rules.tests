@@ -3,6 +3,7 @@
 import marked { File, Fixture, Notation, Span, Style }
 import random
 import ./author { Length, Meant, typed }
+import ./helpers { boundaries, sequences }
 import ./reader
 
 // Of the author's labels, that leaves two for inputs and three for results.
@@ -14,10 +15,6 @@ fn updated(source: Str, wanted: [Meant], notation: Notation, style: Style) -> Te
   })
 
   marked.update(source, Fixture.new(files), is_result, notation, style)
-}
-
-fn boundaries(text: Str) -> List<Int> {
-  List.filled_by(text.size + 1, at => at).filter(at => text.is_boundary(at))
 }
 
 // Some are short enough for carets, and some begin and end where the file's own spans do.
@@ -239,8 +236,7 @@ const pieces: List<Text> = [
 test "every short jumble that parses can be updated" {
   set_time_limit(120s)
   notation = Notation {}
-  for seed in 0..pieces.size.pow(3) {
-    jumble = [0, 1, 2].map(place => pieces[seed / pieces.size.pow(place) % pieces.size]).join("")
+  for seed, jumble in sequences(pieces, 3) {
     for source in [jumble, "abc{jumble}", "<|file a>\nabc{jumble}\n<|file c>"] {
       files = reader.read(source, notation) catch _ { continue }
       wanted = changed(u64(seed), files)
