@@ -1,18 +1,11 @@
 // Caret lines in a notation whose comments have a closing sign.
 
-import marked { File, Mismatch, Notation, ParseError, Problem, Span, Style }
+import marked { Mismatch, Notation, ParseError, Problem, Style }
 import ./helpers { parsed }
+import ./samples { linted, updated }
 
 const css = Notation { comment: "/*", closing: "*/" }
 const rule = "a \{ colr: red }\n"
-
-fn linted(results: [(Int, Int, Str)], text: Str = rule) -> File {
-  File.new(text, results.map(((start, end, label)) => Span { start, end, label }))
-}
-
-fn updated(source: Str, results: [(Int, Int, Str)]) -> Text {
-  marked.update_file(source, linted(results), _ => true, css, :carets)
-}
 
 test "a closing sign is read and written, and is only in the label if the notation has none" {
   source = "{rule}/*  ^^^^ unknown property */\n"
@@ -24,10 +17,10 @@ test "a closing sign is read and written, and is only in the label if the notati
 test "blanks may stand on either side of the closing sign, and none are needed" {
   (written, label) = each((" x", "x"), (` "x"`, "x"), ("", ""), (" x*", "x*"), (` " "`, " "))
   source = "{rule}/*  ^^^^{written}{each("", " ", "\t ")}*/{each("", "  ", "\t")}\n"
-  expect marked.parse_file(source, css) == linted([(4, 8, label)])
+  expect marked.parse_file(source, css) == linted(rule, [(4, 8, label)])
 }
 
-expect marked.render_file(linted([(4, 8, "")]), css, :carets) == "{rule}/*  ^^^^ */\n"
+expect marked.render_file(linted(rule, [(4, 8, "")]), css, :carets) == "{rule}/*  ^^^^ */\n"
 
 test "a comment that stays open or ends early is refused, ahead of any mistake in its label" {
   (line, problem, column) = each(
@@ -68,12 +61,12 @@ test "other comments are text, whether or not they close on their line" {
 }
 
 test "a caret line may be drawn inside the text's own comment" {
-  file = linted([(8, 11, "typo")], "/* a\n   teh b\n*/\n")
+  file = linted("/* a\n   teh b\n*/\n", [(8, 11, "typo")])
   expect marked.render_file(file, css, :carets) == "/* a\n   teh b\n/* ^^^ typo */\n*/\n"
 }
 
 test "an HTML comment is indented like its line" {
-  file = linted([(11, 14, "bad")], "<p>\n  <img src=\"a.png\">\n</p>\n")
+  file = linted("<p>\n  <img src=\"a.png\">\n</p>\n", [(11, 14, "bad")])
   expect marked.render_file(file, Notation { comment: "<!--", closing: "-->" }, :carets) == """
     <p>
       <img src="a.png">
@@ -96,14 +89,14 @@ test "the closing sign comes before the line's ending, and inline marks have non
     ("let a", :inline, "let <|r>a<|/>"),
   )
 
-  file = linted([(4, 5, "r")], text)
+  file = linted(text, [(4, 5, "r")])
   expect marked.render_file(file, css, style) == expected
   expect marked.update_file(text, file, _ => true, css, style) == expected
 }
 
 test "a comment that's added under a CR LF source's last line follows a CR LF" {
   source = "a \{\r\n    colr: red }"
-  expect marked.update_file(source, linted([(9, 13, "typo")], source), _ => true, css, :carets)
+  expect marked.update_file(source, linted(source, [(9, 13, "typo")]), _ => true, css, :carets)
     == "{source}\r\n/*  ^^^^ typo */"
 }
 
@@ -130,11 +123,11 @@ test "a label that would open another comment is inline, with all of its line's 
 
 test "an author's caret line that opens another comment is read, and an update keeps it" {
   source = "let abc\n(*  ^^^ a (* b *)\n"
-  file = linted([(4, 7, "a (* b")], "let abc\n")
+  file = linted("let abc\n", [(4, 7, "a (* b")])
   expect marked.parse_file(source, ocaml) == file
   expect marked.update_file(source, file, _ => true, ocaml, :carets) == source
 
-  with_more = linted([(4, 7, "a (* b"), (4, 7, "x")], "let abc\n")
+  with_more = linted("let abc\n", [(4, 7, "a (* b"), (4, 7, "x")])
   expect marked.update_file(source, with_more, _ => true, ocaml, :carets)
     == "{source}(*  ^^^ x *)\n"
 }
@@ -145,29 +138,31 @@ test "a label that has the comment sign is drawn if either sign is empty" {
     (Notation { comment: "", closing: ";" }, "x", "    ^^^ x ;"),
   )
 
-  expect marked.render_file(linted([(4, 7, label)], "let abc\n"), notation, :carets)
+  expect marked.render_file(linted("let abc\n", [(4, 7, label)]), notation, :carets)
     == "let abc\n{line}\n"
 }
 
 const two_runs = "{rule}/*  ^^^^  ^^^ x  */\n"
 
 test "an update keeps how an old comment was closed, and closes a new one" {
-  both = linted([(4, 8, "x"), (10, 13, "x")])
+  both = linted(rule, [(4, 8, "x"), (10, 13, "x")])
   expect marked.compare_file(two_runs, both, _ => true, css, :carets) succeeds
-  expect updated(two_runs, []) == rule
-  expect updated(two_runs, [(4, 8, "x"), (10, 13, "y")])
+  expect updated(two_runs, [], notation: css) == rule
+  expect updated(two_runs, [(4, 8, "x"), (10, 13, "y")], notation: css)
     == "{rule}/*  ^^^^ x  */\n/*        ^^^ y */\n"
 
-  expect updated("{rule}/*  ^^^^  ^^^*/\t\n", [(4, 8, "")]) == "{rule}/*  ^^^^*/\t\n"
+  unlabeled = "{rule}/*  ^^^^  ^^^*/\t\n"
+  expect marked.update_file(unlabeled, linted(rule, [(4, 8, "")]), _ => true, css, :carets)
+    == "{rule}/*  ^^^^*/\t\n"
 }
 
 test "an update marks a new label inline if it would end the comment" {
-  expect updated(two_runs, [(4, 8, "*/"), (10, 13, "x")])
+  expect updated(two_runs, [(4, 8, "*/"), (10, 13, "x")], notation: css)
     == "a \{ <|*/>colr<|/>: red }\n/*        ^^^ x  */\n"
 }
 
 test "both sides of a mismatch close their comments" {
   (expected, actual) = ("{rule}/*  ^^^^ x */\n", "{rule}/*  ^^^^ y */\n")
-  (x, y) = (linted([(4, 8, "x")]), linted([(4, 8, "y")]))
+  (x, y) = (linted(rule, [(4, 8, "x")]), linted(rule, [(4, 8, "y")]))
   expect marked.check_file(x, y, css, :carets) fails Mismatch { expected, actual }
 }

@@ -1,24 +1,17 @@
 import marked {
   DifferentFile, File, Fixture, Mismatch, NotAResult, Notation, ParseError, Span, Style,
 }
+import ./samples { is_result, linted, sample, top, two_files }
 
-fn is_result(label: Str) -> Bool { label != "" and label != "def" }
-
-const top = "let <|\"def\">x<|/def> = <|>y\nlet a = a + b\n"
-const sample = "{top}//  ^   ^   dup\n"
-
-fn linted(results: [(Int, Str)]) -> File {
-  spans = results.map(((start, label)) => Span { start, end: start + 1, label })
-  marked.parse_file(sample).with_spans(spans)
-}
+const sample_text = "let x = y\nlet a = a + b\n"
 
 test "the same results pass, in any order and whatever the inputs are" {
-  actual = linted([(18, "dup"), (14, "dup")])
+  actual = linted(sample_text, [(18, 19, "dup"), (14, 15, "dup")])
   expect marked.compare_file(sample, actual, is_result, style: each(Style.all)) succeeds
 }
 
 test "a mismatch has the source as written, and its update" {
-  actual = linted([(18, "dup"), (22, "unknown")])
+  actual = linted(sample_text, [(18, 19, "dup"), (22, 23, "unknown")])
   (expected, updated) = (sample, "{top}//      ^   dup\n//          ^ unknown\n")
   expect marked.compare_file(sample, actual, is_result, style: :carets) fails Mismatch {
     expected,
@@ -27,7 +20,10 @@ test "a mismatch has the source as written, and its update" {
 }
 
 test "a result that's reported once too often or too seldom is a mismatch" {
-  actual = each(linted([(14, "dup")]), linted([(14, "dup"), (14, "dup"), (18, "dup")]))
+  actual = each(
+    linted(sample_text, [(14, 15, "dup")]),
+    linted(sample_text, [(14, 15, "dup"), (14, 15, "dup"), (18, 19, "dup")]),
+  )
   expect marked.compare_file(sample, actual, is_result) fails Mismatch { .. }
 }
 
@@ -60,8 +56,6 @@ fn either_call(source: Str, actual: Str) {
     :compare => marked.compare(source, marked.parse(actual), is_result)
   }
 }
-
-const two_files = "\n<|file \"a\">\nlet a\n<|file b>\nlet <|r>b<|/>\n"
 
 test "both calls name a file that's missing or has another text, ahead of an input's label" {
   actual = "<|file a>\nlet {each("a", "<|def>a<|/>")}\n{each("", "<|file b>\nlet c\n")}"

@@ -1,20 +1,5 @@
-import marked { File, Fixture, Notation, Span, Style }
-
-fn is_result(label: Str) -> Bool { label != "" and label != "def" }
-
-// The source's files, with these results in the first and none in the others.
-fn actual(source: Str, results: [(Int, Int, Str)], notation: Notation = Notation {}) -> Fixture {
-  var files = marked.parse(source, notation).files.map(file => file.with_spans([]))
-  files[0] = files[0].with_spans(results.map(((start, end, label)) => Span { start, end, label }))
-  Fixture.new(files)
-}
-
-fn updated(source: Str, results: [(Int, Int, Str)], style: Style = :carets) -> Text {
-  marked.update(source, actual(source, results), is_result, style: style)
-}
-
-const top = "let <|\"def\">x<|/def> = <|>y\nlet a = a + b\n"
-const sample = "{top}//  ^   ^   dup\n"
+import marked { File, Notation, Span, Style }
+import ./samples { is_result, linted, sample, top, two_files, updated }
 
 test "the same results give the source back" {
   expect updated(sample, [(18, 19, "dup"), (14, 15, "dup")], each(Style.all)) == sample
@@ -100,8 +85,7 @@ test "text that reads as a result is deleted, unless rendering has escaped it" {
 
 test "a caret gains an escape if a new mark splits the one that made its line text" {
   notation = Notation { comment: "<\u{200b}|" }
-  found = actual("<|| ^", [(1, 1, "r")], notation)
-  expect marked.update("<|| ^", found, is_result, notation) == "<<|r|>| <|^"
+  expect updated("<|| ^", [(1, 1, "r")], :inline, notation) == "<<|r|>| <|^"
 }
 
 test "a line keeps its ending, or its lack of one" {
@@ -133,7 +117,7 @@ test "a last line gains a CR LF only if the source has line endings, and they're
   expect updated(source, [(start, start + 1, "r")]) == expected
 }
 
-expect marked.render(actual("let a\r\nlet b", [(11, 12, "r")]), style: :carets)
+expect marked.render_file(linted("let a\r\nlet b", [(11, 12, "r")]), style: :carets)
   == "let a\r\nlet b\n//  ^ r"
 
 test "a new <|no newline> in a CR LF source has CR LF on both sides" {
@@ -197,8 +181,6 @@ test "a new duplicate begins after the old ones, so it's the one to go again" {
     == expected
   expect marked.update_file(expected, file, is_result, style: style) == source
 }
-
-const two_files = "\n<|file \"a\">\nlet a\n<|file b>\nlet <|r>b<|/>\n"
 
 test "headers stay, with whatever precedes the first" {
   expect updated(two_files, [(4, 5, "r")]) == "\n<|file \"a\">\nlet a\n//  ^ r\n<|file b>\nlet b\n"

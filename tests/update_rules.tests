@@ -9,7 +9,8 @@ import ./reader
 // Of the author's labels, that leaves two for inputs and three for results.
 fn is_result(label: Str) -> Bool { label != "" and label != "blü/e^" }
 
-fn updated(source: Str, wanted: [Meant], notation: Notation, style: Style) -> Text {
+// Updates a source to mean these files, which have its inputs as well as the new results.
+fn updated_to(source: Str, wanted: [Meant], notation: Notation, style: Style) -> Text {
   files = wanted.map(file => {
     File.new(file.text, file.spans.filter(span => is_result(span.label)), file.name)
   })
@@ -47,8 +48,8 @@ test "an update has the same texts and inputs, and the actual results" (seed: u6
   author = typed(seed, length)
   wanted = changed(seed, author.files)
   for style in Style.all {
-    expect updated(author.source, author.files, author.notation, style) == author.source
-    source = updated(author.source, wanted, author.notation, style)
+    expect updated_to(author.source, author.files, author.notation, style) == author.source
+    source = updated_to(author.source, wanted, author.notation, style)
     expect reader.read(source, author.notation) == wanted
   }
 }
@@ -60,7 +61,7 @@ fn crosses(a: Span, b: Span) -> Bool {
 test "a line that loses no mark and gains none stays" (seed: u64, length: Length, style: Style) {
   author = typed(seed, length)
   wanted = changed(seed, author.files)
-  source = updated(author.source, wanted, author.notation, style)
+  source = updated_to(author.source, wanted, author.notation, style)
   before = reader.blocks(author.source, author.notation)
   after = reader.blocks(source, author.notation)
   for index, file in author.files {
@@ -113,8 +114,8 @@ test "results that are added and taken out leave no trace" (
     Meant { ..file, spans: file.spans + added }
   })
 
-  source = updated(author.source, with_more, author.notation, style)
-  expect updated(source, author.files, author.notation, style) == author.source
+  source = updated_to(author.source, with_more, author.notation, style)
+  expect updated_to(source, author.files, author.notation, style) == author.source
 }
 
 // The author's marks seldom meet. These all stand around two letters, in any order, and their
@@ -163,11 +164,12 @@ test "duplicates of inline results come and go, and the author's marks stay" (
       spans: file.spans.flat_map(span => List.filled(1 + rng.below(3), span)),
     }
 
-    expect updated(updated(source, [doubled], notation, style), [file], notation, style) == source
+    expect updated_to(updated_to(source, [doubled], notation, style), [file], notation, style)
+      == source
 
     // Other new results may cross an old range, whose `<|/>` then gains its label.
     with_more = Meant { ..file, spans: doubled.spans + draw_results(edit rng, file) }
-    restored = updated(updated(source, [with_more], notation, style), [file], notation, style)
+    restored = updated_to(updated_to(source, [with_more], notation, style), [file], notation, style)
     expect only_names_closing_marks(source, restored)
   }
 }
@@ -195,7 +197,7 @@ test "every line ending that an update adds to a CR LF source is CR LF" (
   if not source.has('\n') { return }
 
   wanted = changed(seed, reader.read(source, author.notation))
-  source = updated(source, wanted, author.notation, style)
+  source = updated_to(source, wanted, author.notation, style)
   expect reader.read(source, author.notation) == wanted
 
   // A result may begin or end between an old CR and its LF, and then its mark has to stand there.
@@ -241,7 +243,7 @@ test "every short jumble that parses can be updated" {
       files = reader.read(source, notation) catch _ { continue }
       wanted = changed(u64(seed), files)
       for style in Style.all {
-        expect reader.read(updated(source, wanted, notation, style), notation) == wanted
+        expect reader.read(updated_to(source, wanted, notation, style), notation) == wanted
       }
     }
   }
@@ -261,7 +263,7 @@ test "a longer jumble can be updated again and again, in any notation" (seed: u6
 
   for _ in 0..3 {
     wanted = changed(u64(rng.below(1 << 32)), reader.read(source, notation))
-    source = updated(source, wanted, notation, Style.all[rng.below(2)])
+    source = updated_to(source, wanted, notation, Style.all[rng.below(2)])
     expect reader.read(source, notation) == wanted
   }
 }
