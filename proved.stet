@@ -1,5 +1,5 @@
-// Each function here writes one part of a fixture and reads it back, by the calls that `render`,
-// `update` and `parse` make. Its claim proves that this works for every input.
+// Claims that take several calls to state. Each function here makes those calls, to the package's
+// real code, and its claim says how they fit together.
 
 import scan
 import ./core/files { File }
@@ -16,6 +16,8 @@ import ./notation/names
 import ./notation/placing
 import ./notation/progress
 import ./notation/renderer { Style }
+
+// ## Writing one part of a fixture, and reading it back
 
 // A label or a file name, whatever it holds, before any of the characters that can follow one.
 pub fn name_reads_back(name: Str, rest: Str) -> Bool {
@@ -99,8 +101,11 @@ pub fn closing_comes_off(body: Str, closing: CommentSign) -> Bool {
   caret_reader.strip_closing(Line { start: 0, body: closed, ending: "" }, closing) == body
 }
 
+// ## Updating a fixture, and comparing it again
+
 // A saved update passes the next comparison. The claims of these calls are only proved for the
-// closures that this package passes, and a list of labels can stand for any closure of a caller's.
+// closures that this package passes, and a list of labels can stand for any closure of a caller's,
+// since a call only asks about the labels in its own fixtures.
 pub fn update_passes(
   source: Str,
   actual: Fixture,
@@ -118,6 +123,7 @@ pub fn update_passes(
   true
 }
 
+// The same holds for a single file.
 pub fn file_update_passes(
   source: Str,
   actual: File,

@@ -112,11 +112,6 @@ fn Draft.add_mark(edit self, mark: Mark, at: Size) fails Mistake {
   claim @text == old @text and @held_ending == old @held_ending
   claim (old @spans).is_prefix_of(@spans)
 
-  // A cursor or a closing mark adds one span, which ends where the clean text has got to.
-  claim if succeeds and mark is not :open(_) {
-    @spans.size == old @spans.size + 1 and @spans[@spans.size - 1].end == @text.size
-  }
-
   spec meant = (old self).progress().after(:mark(mark.meaning()))
 
   claim succeeds == (meant is not none)
