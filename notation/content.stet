@@ -48,10 +48,11 @@ fn escape_between(text: Str, from: Int, to: Int, escaped: [Int], start: Size) ->
   spec is_sound = are_carets(escaped, text, start)
   claim if is_sound { items.reads_as(result, items.plain(text.bytes[from..to])) }
 
-  if escaped.is_empty() { return marks.escape(text[from..to]) }
+  ahead = escaped[escaped.partition_point(offset => offset - start < from)..]
+  if ahead.is_empty() { return marks.escape(text[from..to]) }
 
   var out = "", done = from
-  for offset in escaped[escaped.partition_point(offset => offset - start < from)..] {
+  for offset in ahead {
     invariant if is_sound {
       from <= done <= to
         and items.reads_as(out, items.plain(text.bytes[from..done]))
@@ -63,7 +64,8 @@ fn escape_between(text: Str, from: Int, to: Int, escaped: [Int], start: Size) ->
     piece = marks.escape(text[done..at])
     proof if is_sound { caret_follows(out, piece, text, from, done, at) }
     out.add(piece)
-    out.add("{marks.sign}^")
+    out.add(marks.sign)
+    out.push('^')
     done = at + 1
   }
 
