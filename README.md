@@ -1,44 +1,114 @@
 # marked
 
-A Stet package for testing editors, linters and search tools. Mark positions in the test's text
-itself, get back clean text and exact spans, and write your program's actual spans in the same
-notation.
+This Stet package is for testing editors, linters and search tools, whose tests are hard to read when
+positions are bare numbers. You mark the positions in the test's own text, which is called a
+*fixture*. The package gives you the clean text and a *span* for each mark, compares your program's
+spans with those, and can write new ones back into the fixture.
 
-Add it with `stet add PATH/TO/THIS/FOLDER testing/marked`. Then, in a .tests file:
+## Mark, compare and accept
+
+Make a project, and add this package to it:
+
+```sh
+stet new typos tool empty
+cd typos
+stet add PATH/TO/THIS/FOLDER testing/marked
+```
+
+**Mark a fixture.** Save this as pets.txt. The carets are a *result* that you expect from your
+program, and the cursor `<|>` is an *input* to it.
+
+```text
+Feed teh cat
+//   ^^^ typo
+Walk teh dog
+Wash teh<|>
+```
+
+**Compare your program's results with it.** Save this as src/main.stet:
 
 ```stet
-import testing/marked { Span }
+import io
+import testing/marked { File, Mismatch, Span }
 
-test "a name leads to its definition" {
-  file = marked.parse_file("let <|def>x<|/> = 1; print(<|>x)")
-  expect file.text == "let x = 1; print(x)"
-  expect file.cursor() == 17
-  expect file.span("def") == Span { start: 4, end: 5, label: "def" }
+// The program under test finds each "teh", except one that's still being typed.
+fn find_typos(text: Str, cursor: Int) -> List<Span> {
+  var typos = List<Span>()
+  for start in 0..text.size {
+    end = start + 3
+    if text.slice(start, end) == "teh" and end != cursor {
+      typos.push(Span { start, end, label: "typo" })
+    }
+  }
+
+  typos
+}
+
+// Returns a fixture's clean text, with the program's spans in place of the marked ones.
+fn lint(source: Str) -> File {
+  file = marked.parse_file(source)
+  file.with_spans(find_typos(file.text, file.cursor()))
 }
 
 // The cursor, whose label is empty, is an input. Every other label is a result.
 fn is_result(label: Str) -> Bool { label != "" }
 
-test "the linter spares the name that's being typed" {
-  source = """
-    let total = 1
-    //  ^^^^^ unused variable
-    let cou<|>
-    """
+fn main() -> u8 {
+  source = io.read_text("pets.txt")
+  marked.compare_file(source, lint(source), is_result, style: :carets) catch Mismatch(mismatch) {
+    Console.print("{mismatch}")
+    if Env.args() is not ["--accept"] { return 1 }
+    io.save("pets.txt", mismatch.actual)
+  }
 
-  file = marked.parse_file(source)
-  actual = file.with_spans(lint(file.text, file.cursor()))  // `lint` is your linter.
-
-  // `stet test` only shows the start of a `Mismatch`, but this line shows where two texts differ.
-  expect marked.update_file(source, actual, is_result, style: :carets) == source
-
-  // This is the same test. To accept new results, save its mismatch's `actual` over the source.
-  marked.compare_file(source, actual, is_result, style: :carets)
+  0
 }
 ```
 
-demo/main.stet tests a small linter on two files, and prints a diff and the updated fixture. Build
-it with `stet build demo/main.stet -o tmp/demo`, and run `tmp/demo`.
+Run `stet needs src/main.stet --fix` once, to let the program edit pets.txt. Then
+`stet run src/main.stet` fails with a diff, since it finds a typo that the fixture doesn't expect:
+
+```text
+--- expected
++++ actual
+@@ -1,4 +1,5 @@
+ Feed teh cat
+ //   ^^^ typo
+ Walk teh dog
++//   ^^^ typo
+ Wash teh<|>
+```
+
+**Accept the new results** with `stet run src/main.stet -- --accept`. That adds the caret line to
+pets.txt and leaves the rest as you wrote it, so the next run passes.
+
+A fixture can also be a string in a test. Save this as src/main.tests, and run `stet test`:
+
+```stet
+test "a word that's being typed isn't a typo yet" {
+  source = "Feed <|typo>teh<|/> cat and teh<|>"
+
+  // This passes when `compare_file` would, and if it fails, `stet test` shows what differs.
+  expect marked.update_file(source, lint(source), is_result) == source
+}
+```
+
+Inputs are never compared. So where the empty label is an input, as it is here, **a caret line with
+no label checks nothing.** Give each caret line a label, or name your cursor, as in `<|cursor|>`, and
+make only that label an input.
+
+### When to use `compare`, and when `check`
+
+Use `compare` for a fixture that you wrote. It takes the source, compares only the results, and gives
+you an update that keeps your inputs and your spelling.
+
+Use `check` when you have two parsed or generated fixtures, and every span has to match. It knows
+nothing of inputs or of the source, so its mismatch has both sides rendered afresh. If you save that
+over your fixture, your marks are respelled, and any that your program didn't report are lost.
+
+demo/main.stet calls `check` on two files. It prints a diff, in which the author's inline mark is
+respelled as a caret line, and then the actual results as a new fixture. You can run it with
+`stet run demo/main.stet`.
 
 ## The notation
 
@@ -134,7 +204,11 @@ a { colr: red }
 | `file.spans_labeled(label)` | Returns all of a label's spans, which may be none. |
 | `file.text_of(span)` | Returns the text that a span covers. It panics unless `span.fits(file.text)`. |
 | `fixture.file(name)`, `fixture.cursor(label)` | Return a file, and the file and offset of the only such cursor. |
-| `file.position_at(offset, unit)`, `file.offset_at(position, unit)` | Convert to and from a line and a column, both counted from 0, in `:chars` (the default), `:bytes` or `:utf16`. Each call scans from the start of the text. |
+| `file.position_at(offset, unit)`, `file.offset_at(position, unit)` | Convert to and from a line and a column, both counted from 0, in `:chars` (the default), `:bytes` or `:utf16`. |
+
+Each lookup scans: `fixture.file` goes through the files, a lookup by label goes through the spans, and
+a conversion starts at the top of the text. To visit thousands, loop over `fixture.files` or
+`file.spans`.
 
 ## Updating a fixture
 
