@@ -198,8 +198,8 @@ a { colr: red }
 | `marked.update(source, actual, is_result)` | Returns the source, edited to hold the actual results in place of its own. It takes a `style` too. |
 | `marked.compare(source, actual, is_result)` | Passes if the source's results are the actual ones. Otherwise it fails with a `Mismatch`, whose `expected` is the source and whose `actual` is the update. It takes a `style` too. |
 | `marked.parse_file`, `render_file`, `check_file`, `update_file`, `compare_file` | The same, for a single `File`. |
-| `File.new(text, spans, name)`, `file.with_spans(spans)` | Make a file from your program's results. They fail if a span doesn't fit the text. |
-| `Fixture.new(files)`, `Fixture.of(file)` | Make a fixture. |
+| `File.new(text, spans, name)`, `file.with_spans(spans)` | Make a file from your program's results, and sort its spans. They fail if a span doesn't fit the text. |
+| `Fixture.new(files)`, `Fixture.of(file)` | Make a fixture, which needs at least one file, and no two with the same name. |
 | `file.span(label)`, `file.cursor(label)` | Return the only such span, or the only such cursor's offset, and otherwise fail. A cursor's label is optional. |
 | `file.spans_labeled(label)` | Returns all of a label's spans, which may be none. |
 | `file.text_of(span)` | Returns the text that a span covers. It panics unless `span.fits(file.text)`. |
@@ -234,82 +234,42 @@ Both calls fail on the first of these:
 ## How sure you can be
 
 The proofs are about calls that return. That nothing panics, apart from `text_of` with a span that
-doesn't fit, is only tested. Below, a content line is any line but a caret line, a file's header or
-`<|no newline>`.
+doesn't fit, is only tested.
 
-**Proved, about files and lookups**
-- Every span of every `File` runs forward, lies in its text and splits no character.
-- `File.new` and `with_spans` refuse only a span that breaks that rule, and otherwise keep exactly
-  the spans that they're given, sorted.
-- A fixture has at least one file, and no two have the same name.
-- `check` and `check_file` pass exactly when the names, texts and spans are all the same.
-- `file.span`, `file.cursor` and `fixture.cursor` succeed exactly when there's one match, and return
-  it. `spans_labeled` returns just that label's spans, and `fixture.file` finds a file exactly when
-  one has that name. `text_of` returns just the span's bytes.
-- `position_at` gives the number of LFs before an offset, and the size of its line up to there, in
-  the unit asked for. `offset_at` returns the offset that has a position, or none if no offset does.
+**Your positions are valid.** It's proved that every span of a `File` runs forward, lies in its text
+and splits no character, and that making a file keeps just the spans that you give it. It's also
+proved that converting between offsets and lines and columns is exact.
 
-**Proved, about updates,** taking a source to mean what `parse` finds in it
-- `update` fails exactly in the three cases under "Updating a fixture", with the first that applies.
-- `update` and `update_file` return the source byte for byte exactly when its results are the actual
-  ones, counting duplicates.
-- `compare` and `compare_file` pass exactly when none of the three applies and the results are the
-  same.
-- A mismatch from `compare` has the source and its update. For `compare_file`, that's only tested.
+**Your test doesn't pass by accident.** It's proved that `check` passes exactly when the names, texts
+and spans are the same. `compare` is proved to pass exactly when none of the three errors above
+applies and the results are the same, counting duplicates. Asking for one span, cursor or file is
+proved to return the only match, or else to fail.
 
-**Proved, about writing one part of a fixture and reading it back** (proved.stet has the first three)
-- Any text with any spans, however they overlap, reads back from its inline marks and escapes as the
-  same text and spans. This proof treats the whole text as one content line.
-- An inline mark or a file's header that's written for you reads back the same, whatever its label or
-  name. So does a caret line's label, unless it's spelled with the closing sign in it.
-- Adding a closing sign to a caret line and taking it off leaves the carets and the label as they were.
-- With a closing sign, each new caret line is one line, whose comment closes at its very end and not
-  in its label. No other comment opens between its first caret and that closing sign. That it begins
-  with the comment sign, and gets into the fixture as it was drawn, is only tested.
-- Splitting a text into lines loses no byte, and cuts at each LF and nowhere else.
+**Your marks mean what you wrote.** For a line that the parser takes as content, it's proved that
+marks leave the clean text alone and are recorded where they stand, and that a closing mark ends the
+latest open range with its label and number. A malformed or unmatched mark is proved to be refused.
+A caret line is proved to add its spans to the latest content line, and to change no text or earlier
+span. Telling the kinds of line apart, reading carets and their columns, splitting files and what an
+error says are only tested. So is the rule that adding a mark to a fixture moves no other.
 
-**Proved, about a line once the parser has decided what kind it is**
-- A content line is refused exactly when a `<|` on it begins neither a mark nor an escape, or a mark
-  closes no open range. A file isn't accepted with a range still open.
-- A content line's marks add nothing to the clean text, and take nothing from it. Each is recorded
-  at the offset that the clean text has reached, and a closing mark ends the latest open range with
-  its label and number.
-- A caret line that's accepted adds one span for each run that was read, with the line's label, on
-  the latest content line. It changes neither the text, any earlier span, nor the line that the next
-  one points at. Finding the runs, and which columns they cover, is only tested.
-- With a closing sign, a caret line's comment ends at the first such sign after its first caret. The
-  search for that end is proved, and fails exactly when the sign is missing, or anything but spaces
-  and tabs follows it. That the parser then refuses the line, or else reads its carets and label
-  from what's before the sign, is only tested.
-- A caret line's unquoted label is refused if it has a `^` at its start, or after any plain space or
-  tab. That unusual spaces and invisible characters can't hide one is only tested.
+**What's rendered reads back.** This is checked on every call: rendering parses its own output, and
+panics unless that gives the same files, texts and spans. Only parts are proved. Inline marks and
+escapes read back when the text is taken as one line, and so do headers. With a closing sign, a new
+caret line closes only at its end, and opens no comment in its label.
 
-**Checked on every call**
-- The whole round trip isn't proved. `render` parses its own output, and panics unless that gives
-  the same files, texts and spans. That it never has to panic is tested, on generated fixtures and
-  on every three spans of a short text.
-- The same check covers `render_file`, and both sides of a mismatch from `check` or `check_file`, in
-  the caller's notation. So files that differ are never rendered alike.
-- `update` parses what it has edited, and panics unless that gives the same files and texts, with
-  exactly the source's inputs and the actual results. So a saved update passes the next comparison.
-  That it never has to panic is tested, on generated fixtures and on short jumbles of marks.
+**An update holds your inputs and the actual results.** This is checked on every call in the same
+way, so a saved update passes the next comparison. It's proved that `update` fails only for the first
+of the three errors that applies, and returns your source byte for byte exactly when the results are
+the same. That it otherwise keeps your spelling, which duplicates stay, and where marks and line
+endings are added are only tested.
 
-**Only tested**
-- Telling content from caret lines, headers and `<|no newline>`, when reading and when writing. That
-  includes refusing or escaping a line with strays.
-- Sharing marks out among lines and lines among files, and a file's last line ending.
-- Caret columns, when carets are refused, and when the renderer chooses them.
-- That adding a cursor, a range or a caret line to a fixture moves no other mark. NOTES.md says
-  where one can't be added.
-- That an update keeps the spelling of what stays, including an old caret line's closing sign, and
-  leaves alone a line that loses no mark and gains none. Which duplicates stay, where and how new
-  marks are written, and which line endings are added.
-- Which problem, file or label an error names, and its line and column.
-- The diff, and size: 100,000 spans or files, in fixtures of up to 6 MB. A span with a short label
-  adds at most 1 KB when it's rendered, besides any closing sign. An update that replaces 100,000
-  results in such a fixture was measured at under a second, and its test allows ten.
+The claims about updates, including those about `compare`, take a source to mean what `parse` finds
+in it. They're proved for an `is_result` that looks in a list of labels. That stands for any other,
+since a call only asks about the labels in its own fixtures, as proved.stet explains.
 
-The tests compare the parser with two plain models that share none of its code. An author
-(tests/author.tests) types random fixtures in the whole notation, and knows what each one means. A
-reader (tests/reader.tests) says what any source means or where it's refused, and is given jumbles
-of marks, fixtures with a slip in them, and what `render` and `update` write.
+**Large fixtures work.** This is only tested, as is the printed diff. An update that replaces 100,000
+results in a fixture of up to 6 MB was measured at under a second, and its test allows ten. A span
+with a short label adds at most 1 KB when it's rendered, besides any closing sign.
+
+The tests use two plain models that share no code with the package. One types random fixtures and
+knows what they mean (tests/author.tests), and the other reads any source (tests/reader.tests).
