@@ -253,9 +253,10 @@ span. Telling the kinds of line apart, reading carets and their columns, splitti
 error says are only tested. So is the rule that adding a mark to a fixture moves no other.
 
 **What's rendered reads back.** This is checked on every call: rendering parses its own output, and
-panics unless that gives the same files, texts and spans. Only parts are proved. Inline marks and
-escapes read back when the text is taken as one line, and so do headers. With a closing sign, a new
-caret line closes only at its end, and opens no comment in its label.
+panics unless that gives the same files, texts and spans. Only parts are proved: a header reads back,
+as do inline marks and escapes when the text is taken as one line. With a closing sign, a new caret
+line is proved to close only at its end, and to open no comment in its label. That it begins with the
+comment sign and reaches the fixture unchanged is only tested.
 
 **An update holds your inputs and the actual results.** This is checked on every call in the same
 way, so a saved update passes the next comparison. It's proved that `update` fails only for the first
