@@ -53,6 +53,7 @@ fn escape_between(text: Str, from: Int, to: Int, escaped: [Int], start: Size) ->
 
   var out = "", done = from
   for offset in ahead {
+    // What's been written reads back as the text so far, and can't join what's next in a sign.
     invariant if is_sound {
       from <= done <= to
         and items.reads_as(out, items.plain(text.bytes[from..done]))

@@ -67,8 +67,6 @@ proof fn text_follows(out: [u8], piece: [u8], text: [u8], from: Int, done: Int, 
   require items.reads_as(out, left), not out.ends_with("<"), items.reads_as(piece, right)
 
   claim items.reads_as(out + piece, items.plain(text[from..to]))
-
-  items.pieces_join(out, left, piece, right)
 }
 
 proof fn caret_follows(out: [u8], piece: [u8], text: [u8], from: Int, done: Int, at: Int) {
@@ -78,6 +76,5 @@ proof fn caret_follows(out: [u8], piece: [u8], text: [u8], from: Int, done: Int,
 
   claim items.reads_as(out + piece + "<|^".bytes, items.plain(text[from..at + 1]))
 
-  text_follows(out, piece, text, from, done, at)
   items.pieces_join(out + piece, items.plain(text[from..at]), "<|^", items.plain("^"))
 }
